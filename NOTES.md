@@ -1,0 +1,19 @@
+# Notes
+
+## Open questions
+- **How large can a heap be?** SPEC.md only names two kilobytes. The user picks any size from 1 to
+  65,536 bytes, which is as far as a two-byte handle reaches.
+- **What is the "maximum-sized block" when no block fills the heap exactly?** A header grows by a
+  byte at two sizes, so no block takes exactly 245 or 2,294 bytes. In a heap or a hole of that
+  length, the largest block keeps its shortest header, and the odd byte stays free as a hole.
+
+## Rules that always hold
+1. My block's bytes never change unless I write them. A resize keeps all that still fit, even when
+   the block moves or its header changes length.
+2. No byte is lost. Each one belongs to a header, to contents that I asked for, or to a hole that I
+   can use, and the audit shows which.
+3. Once I've freed everything, I can allocate the largest block again.
+4. Each block has the shortest header that describes it.
+5. A resize uses the space on both sides of my block before it looks anywhere else.
+6. I'm refused only if there's no room, and a refusal leaves all my blocks as they were.
+7. The heap needs no memory from any other allocator, even for an audit.

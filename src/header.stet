@@ -1,0 +1,116 @@
+// The heap's format. Memory is a row of blocks and holes with nothing between them, and each starts
+// with a header. A header's first byte is its tag:
+//
+//     Tag       Then       Means
+//     00 to f3             a block of 0 to 243 bytes
+//     f4 to fb  one byte   a block of 244 to 2,291 bytes
+//     fc        two bytes  a block of 2,292 bytes or more
+//     fd                   a hole of 1 byte
+//     fe                   a hole of 2 bytes
+//     ff        two bytes  a hole of 3 bytes or more
+//
+// A block's *size* counts just its contents, and a *span* counts the header too.
+//
+// A hole has room for its own length, so holes need only three tags, and nearly all the rest go to
+// one-byte headers. Each form counts on from where the last one stopped, so there's no way to write
+// a header that's longer than it has to be.
+
+// This is as far as a 16-bit offset reaches.
+pub const max_memory = 1 << 16
+
+const first_medium_tag = 0xf4
+const long_tag = 0xfc
+const one_byte_hole_tag = 0xfd
+const two_byte_hole_tag = 0xfe
+const long_hole_tag = 0xff
+
+const first_medium_size = first_medium_tag
+const first_long_size = first_medium_size + (long_tag - first_medium_tag) * 256
+const first_long_hole_span = 3
+
+// A number of bytes that's no more than the largest heap has.
+pub type Length = Int where 0 <= it <= max_memory
+
+// The length of the header for a block of this size.
+pub fn length_for(size: Size) -> Length {
+  if size < first_medium_size { 1 } else if size < first_long_size { 2 } else { 3 }
+}
+
+pub fn span_for(size: Size) -> Int { length_for(size) + size }
+
+pub fn is_hole(memory: [u8], at: Size) -> Bool { memory[at] >= one_byte_hole_tag }
+
+pub fn block_size(memory: [u8], at: Size) -> Size {
+  require at < memory.size, not is_hole(memory, at)
+
+  tag = Int(memory[at])
+  if tag < first_medium_tag { return tag }
+  if tag == long_tag { return first_long_size + Int(memory.load_le16(at + 1)) }
+  first_medium_size + (tag - first_medium_tag) * 256 + Int(memory[at + 1])
+}
+
+pub fn hole_span(memory: [u8], at: Size) -> Size {
+  require at < memory.size, is_hole(memory, at)
+
+  tag = memory[at]
+  if tag == one_byte_hole_tag { return 1 }
+  if tag == two_byte_hole_tag { return 2 }
+  first_long_hole_span + Int(memory.load_le16(at + 1))
+}
+
+pub fn write_block(edit memory: [u8], at: Size, size: Length) {
+  require at + span_for(size) <= memory.size
+
+  claim not is_hole(memory, at) and block_size(memory, at) == size
+  claim same_outside(old memory, memory, at, at + length_for(size))
+  claim never panics
+
+  if size < first_medium_size {
+    memory[at] = u8(size)
+  } else if size < first_long_size {
+    excess = size - first_medium_size
+    memory[at] = u8(first_medium_tag + excess / 256)
+    memory[at + 1] = u8(excess % 256)
+  } else {
+    memory[at] = long_tag
+    memory.store_le16(at + 1, u16(size - first_long_size))
+  }
+}
+
+pub fn write_hole(edit memory: [u8], at: Size, span: Length) {
+  require span >= 1, at + span <= memory.size
+
+  claim is_hole(memory, at) and hole_span(memory, at) == span
+  claim same_outside(old memory, memory, at, at + span)
+  claim never panics
+
+  if span == 1 {
+    memory[at] = one_byte_hole_tag
+  } else if span == 2 {
+    memory[at] = two_byte_hole_tag
+  } else {
+    memory[at] = long_hole_tag
+    memory.store_le16(at + 1, u16(span - first_long_hole_span))
+  }
+}
+
+// Whatever bytes describe a block, they use the form that `length_for` gives for its size, so no
+// shorter header describes it. The numbers are the table's, written out to check the constants.
+pub proof fn each_size_has_one_form(memory: [u8], at: Size) {
+  require at < memory.size, memory[at] <= 0xfc, at + length_of_form(memory[at]) <= memory.size
+
+  spec size = block_size(memory, at)
+
+  claim length_for(size) == length_of_form(memory[at])
+  claim length_for(size) == if size <= 243 { 1 } else if size <= 2_291 { 2 } else { 3 }
+}
+
+pub spec fn length_of_form(tag: u8) -> Int {
+  if tag <= 0xf3 { 1 } else if tag <= 0xfb { 2 } else { 3 }
+}
+
+// Whether a change to memory left every byte outside start..end alone.
+pub spec fn same_outside(before: [u8], after: [u8], start: Int, end: Int) -> Bool {
+  after.size == before.size
+    and every i in 0..before.size { start <= i < end or after[i] == before[i] }
+}

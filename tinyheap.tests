@@ -1,0 +1,43 @@
+test "small blocks are packed with one byte between them" {
+  var heap = TinyHeap<8>()
+  first = heap.allocate(2)
+  second = heap.allocate(3)
+  heap.bytes(first).copy_from("ab")
+  heap.bytes(second)[1] = 'c'
+  expect heap.memory == [2, 'a', 'b', 3, 0, 'c', 0, 0xfd]
+}
+
+test "two kilobytes hold 1,024 blocks of one byte" {
+  var heap = TinyHeap<2048>()
+  for count in 0..1024 { expect heap.allocate(1).offset == 2 * count }
+  expect heap.allocate(0) fails NoRoom { size: 0 }
+}
+
+test "a leftover byte can hold an empty block" {
+  var heap = TinyHeap<2048>()
+  _ = heap.allocate(2045)
+  expect heap.allocate(1) fails NoRoom { size: 1 }
+  last = heap.allocate(0)
+  expect last.offset == 2047 and heap.bytes(last).is_empty()
+}
+
+test "a block that's larger than the heap is refused" {
+  var heap = TinyHeap<2048>()
+  too_large = each(2047, 2048, 65_536, 1 << 56)
+  expect heap.allocate(too_large) fails NoRoom { .. }
+  expect heap.allocate(2046).offset == 0
+}
+
+test "the smallest heap holds one empty block" {
+  var heap = TinyHeap<1>()
+  expect heap.allocate(0).offset == 0
+  expect heap.allocate(0) fails NoRoom { size: 0 }
+}
+
+test "every byte of the largest heap can be a block" {
+  var heap = TinyHeap<max_capacity>()
+  for offset in 0..65_536 { expect heap.allocate(0).offset == offset }
+  expect heap.allocate(0) fails NoRoom { size: 0 }
+}
+
+expect "{NoRoom { size: 9 }}" == "the heap has no room for a block of size 9"

@@ -18,7 +18,7 @@ pub unique type TinyHeap<capacity> {
   // A block or a hole starts here, and there are no holes before it. This saves each search a walk
   // over the blocks that are packed at the bottom.
   search_start: u16 = 0,
-}
+} where search_start < capacity <= max_capacity
 
 // The handle of an allocated block. It can't be copied, so a block can't be freed twice or used
 // once it's freed. Nothing ties it to its heap, so use it only with the one that it came from.
@@ -50,6 +50,12 @@ pub fn TinyHeap.allocate<capacity>(edit self, size: Size) -> Block fails NoRoom 
   Block { offset: u16(room.start) }
 }
 
+// Turns a block into a hole, in constant time. A later search merges it with its neighbors.
+pub fn TinyHeap.free<capacity>(edit self, take block: Block) {
+  rooms.vacate(edit @memory, block.offset)
+  @search_start = min(@search_start, block.offset)
+}
+
 // A block's contents, which can be changed in place if the heap can be.
 pub fn TinyHeap.bytes<capacity>(self, block: Block) -> edit [u8] {
   size = header.block_size(@memory, block.offset)
@@ -60,5 +66,5 @@ pub fn TinyHeap.bytes<capacity>(self, block: Block) -> edit [u8] {
 fn TinyHeap.search<capacity>(edit self, size: Size) -> Room fails NoRoom {
   first_hole = rooms.skip_blocks(@memory, @search_start)
   if first_hole < capacity { @search_start = u16(first_hole) }
-  rooms.first_fit(@memory, first_hole, size) else fail NoRoom { size }
+  rooms.first_fit(edit @memory, first_hole, size) else fail NoRoom { size }
 }

@@ -1,3 +1,5 @@
+import random
+
 test "small blocks are packed with one byte between them" {
   var heap = TinyHeap<8>()
   first = heap.allocate(2)
@@ -41,3 +43,42 @@ test "every byte of the largest heap can be a block" {
 }
 
 expect "{NoRoom { size: 9 }}" == "the heap has no room for a block of size 9"
+
+test "the lowest hole that fits is reused, and its old contents don't show" {
+  var heap = TinyHeap<32>()
+  small = heap.allocate(1)
+  _ = heap.allocate(0)
+  large = heap.allocate(6)
+  _ = heap.allocate(0)
+  heap.bytes(large).copy_from("secret")
+  heap.free(small)
+  heap.free(large)
+
+  reused = heap.allocate(4)
+  expect reused.offset == 3 and heap.bytes(reused) == [0, 0, 0, 0]
+  expect heap.allocate(1).offset == 0
+  expect heap.allocate(1).offset == 8
+}
+
+test "a search merges the holes that it passes" {
+  var heap = TinyHeap<16>()
+  first = heap.allocate(0)
+  second = heap.allocate(1)
+  third = heap.allocate(0)
+  _ = heap.allocate(0)
+  heap.free(first)
+  heap.free(second)
+  heap.free(third)
+  expect heap.memory[..4] == [0xfd, 0xfe, 0, 0xfd]
+
+  expect heap.allocate(4).offset == 5
+  expect header.hole_span(heap.memory, 0) == 4
+}
+
+test "freeing everything, in any order, restores the largest block" (seed: u64) {
+  var heap = TinyHeap<2048>(), blocks = List<Block>(), rng = random.new(seed)
+  for _ in 0..2048 { blocks.push(heap.allocate(0)) }
+  rng.shuffle(edit blocks)
+  for block in take blocks { heap.free(block) }
+  expect heap.allocate(2046).offset == 0
+}

@@ -49,6 +49,8 @@ pub fn block_size(memory: [u8], at: Size) -> Size {
   first_medium_size + (tag - first_medium_tag) * 256 + Int(memory[at + 1])
 }
 
+pub fn block_span(memory: [u8], at: Size) -> Size { span_for(block_size(memory, at)) }
+
 pub fn hole_span(memory: [u8], at: Size) -> Size {
   require at < memory.size, is_hole(memory, at)
 

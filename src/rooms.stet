@@ -9,9 +9,7 @@ pub fn Room.fits(self, size: Size) -> Bool { header.span_for(size) <= @end - @st
 // Returns where the first hole from `start` on is, or the end of memory if there's none.
 pub fn skip_blocks(memory: [u8], start: Size) -> Size {
   var at = start
-  while at < memory.size and not header.is_hole(memory, at) {
-    at += header.span_for(header.block_size(memory, at))
-  }
+  while at < memory.size and not header.is_hole(memory, at) { at += header.block_span(memory, at) }
 
   at
 }
@@ -23,12 +21,14 @@ pub fn skip_holes(memory: [u8], start: Size) -> Size {
   at
 }
 
-// Finds the first hole that fits a block of this size.
-pub fn first_fit(memory: [u8], first_hole: Size, size: Size) -> Room? {
+// Finds the first hole that fits a block of this size, and merges the neighboring holes that it
+// passes.
+pub fn first_fit(edit memory: [u8], first_hole: Size, size: Size) -> Room? {
   var start = first_hole
   while start < memory.size {
     room = Room { start, end: skip_holes(memory, start) }
     if room.fits(size) { return room }
+    header.write_hole(edit memory, start, room.end - start)
     start = skip_blocks(memory, room.end)
   }
 
@@ -43,4 +43,9 @@ pub fn place_block(edit memory: [u8], room: Room, size: Size) {
   header.write_block(edit memory, room.start, size)
   memory[end - size..end].fill(0)
   if end < room.end { header.write_hole(edit memory, end, room.end - end) }
+}
+
+// Turns a block into a hole of the same span.
+pub fn vacate(edit memory: [u8], block: Size) {
+  header.write_hole(edit memory, block, header.block_span(memory, block))
 }

@@ -5,8 +5,14 @@
 
 pub module
 
+import ./src/audit
 import ./src/header
 import ./src/rooms { Room }
+
+pub type Audit = audit.Audit
+pub type Region = audit.Region
+pub type RegionKind = audit.RegionKind
+pub type Usage = audit.Usage
 
 // The most bytes that a heap can have.
 pub const max_capacity = header.max_memory
@@ -62,6 +68,12 @@ pub fn TinyHeap.bytes<capacity>(self, block: Block) -> edit [u8] {
   start = Int(block.offset) + header.length_for(size)
   @memory[start..start + size]
 }
+
+// A complete map of the heap, to loop over with `for`. It borrows the heap, and stores no regions.
+pub fn TinyHeap.audit<capacity>(self) -> Audit { audit.regions(@memory) }
+
+// Adds up the audit.
+pub fn TinyHeap.usage<capacity>(self) -> Usage { audit.usage(@memory) }
 
 fn TinyHeap.search<capacity>(edit self, size: Size) -> Room fails NoRoom {
   first_hole = rooms.skip_blocks(@memory, @search_start)

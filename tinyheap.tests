@@ -82,3 +82,44 @@ test "freeing everything, in any order, restores the largest block" (seed: u64) 
   for block in take blocks { heap.free(block) }
   expect heap.allocate(2046).offset == 0
 }
+
+test "the audit covers every byte, and shows neighboring holes as one" {
+  var heap = TinyHeap<2048>()
+  _ = heap.allocate(243)
+  first = heap.allocate(0)
+  second = heap.allocate(5)
+  _ = heap.allocate(244)
+  heap.free(first)
+  heap.free(second)
+
+  expect heap.audit().list() == [
+    Region { offset: 0, span: 244, kind: :block(243) },
+    Region { offset: 244, span: 7, kind: :hole },
+    Region { offset: 251, span: 246, kind: :block(244) },
+    Region { offset: 497, span: 1551, kind: :hole },
+  ]
+
+  expect heap.usage() == Usage {
+    blocks: 2,
+    content_bytes: 487,
+    header_bytes: 3,
+    free_bytes: 1558,
+    largest_allocation: 1549,
+  }
+}
+
+test "a full heap has no largest allocation" {
+  var heap = TinyHeap<max_capacity>()
+  expect heap.usage().largest_allocation == 65_533
+  _ = heap.allocate(65_533)
+  expect heap.usage() == Usage { blocks: 1, content_bytes: 65_533, header_bytes: 3 }
+}
+
+test "where no block fills a hole exactly, the odd byte stays free" {
+  var heap = TinyHeap<245>()
+  expect heap.usage().largest_allocation == 243
+  expect heap.allocate(244) fails NoRoom { size: 244 }
+  _ = heap.allocate(243)
+  expect heap.audit().last() == Region { offset: 244, span: 1, kind: :hole }
+  expect heap.allocate(0).offset == 244
+}

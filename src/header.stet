@@ -38,6 +38,18 @@ pub fn length_for(size: Size) -> Length {
 
 pub fn span_for(size: Size) -> Int { length_for(size) + size }
 
+// The size of the largest block that fits in a span. Just before a header grows, that leaves a
+// byte.
+pub fn largest_size_within(span: Size) -> Size {
+  require span >= 1
+
+  claim every size: Size { (size <= result) == (span_for(size) <= span) }
+
+  if span < span_for(first_medium_size) { return min(span - 1, first_medium_size - 1) }
+  if span < span_for(first_long_size) { return min(span - 2, first_long_size - 1) }
+  span - 3
+}
+
 pub fn is_hole(memory: [u8], at: Size) -> Bool { memory[at] >= one_byte_hole_tag }
 
 pub fn block_size(memory: [u8], at: Size) -> Size {

@@ -62,6 +62,21 @@ pub fn TinyHeap.free<capacity>(edit self, take block: Block) {
   @search_start = min(@search_start, block.offset)
 }
 
+// Changes a block's size, and updates its handle if it moves. The contents are cut short or padded
+// with zeros. The block uses the hole after it, then the one before it as well, and only then the
+// lowest hole that fits. If this fails, the block is as it was.
+pub fn TinyHeap.resize<capacity>(edit self, edit block: Block, size: Size) fails NoRoom {
+  old_offset = block.offset
+  adjacent = rooms.adjacent_fit(@memory, @search_start, old_offset, size)
+  room = adjacent else @search(size)
+  rooms.move_block(edit @memory, old_offset, room, size)
+
+  // An adjacent room includes the block's old span, so only a distant one leaves that to be freed.
+  if adjacent is none { rooms.vacate(edit @memory, old_offset) }
+  @search_start = min(@search_start, old_offset)
+  block.offset = u16(room.start)
+}
+
 // A block's contents, which can be changed in place if the heap can be.
 pub fn TinyHeap.bytes<capacity>(self, block: Block) -> edit [u8] {
   size = header.block_size(@memory, block.offset)

@@ -123,3 +123,63 @@ test "where no block fills a hole exactly, the odd byte stays free" {
   expect heap.audit().last() == Region { offset: 244, span: 1, kind: :hole }
   expect heap.allocate(0).offset == 244
 }
+
+// Lays out holes of these spans around a block of "abcd", with a distant hole of 20 bytes below
+// them. The block's offset is 21 + before.
+fn between_holes(before: Size, after: Size) -> (TinyHeap<64>, Block) {
+  var heap = TinyHeap<64>()
+  distant = heap.allocate(19)
+  _ = heap.allocate(0)
+  left = heap.allocate(before - 1)
+  block = heap.allocate(4)
+  right = heap.allocate(after - 1)
+  _ = heap.allocate(37 - before - after)
+  heap.bytes(block).copy_from("abcd")
+  heap.free(distant)
+  heap.free(left)
+  heap.free(right)
+  (heap, block)
+}
+
+test "a block grows to the right, then to the left, and only then moves away" {
+  (size, offset) = each((4, 24), (6, 24), (7, 21), (9, 21), (10, 0), (19, 0))
+  var (heap, block) = between_holes(3, 2)
+  heap.resize(edit block, size)
+  expect block.offset == offset
+  expect heap.bytes(block) == concat(["abcd", List.filled(size - 4, u8(0))])
+  expect heap.usage().free_bytes == 25 - (size - 4)
+}
+
+test "a block slides over one-byte holes on both sides" {
+  var (heap, block) = between_holes(1, 1)
+  heap.resize(edit block, 6)
+  expect block.offset == 21 and heap.bytes(block) == "abcd\0\0".bytes
+}
+
+test "shrinking by one byte leaves a hole of one byte" {
+  var heap = TinyHeap<5>(), block = heap.allocate(4)
+  heap.bytes(block).copy_from("abcd")
+  heap.resize(edit block, 3)
+  expect heap.memory == [3, 'a', 'b', 'c', 0xfd]
+}
+
+test "a resize that's refused changes nothing" {
+  var (heap, block) = between_holes(3, 2)
+  map = heap.audit().list()
+  expect heap.resize(edit block, each(20, 65_536, 1 << 56)) fails NoRoom { .. }
+  expect block.offset == 24 and heap.bytes(block) == "abcd".bytes
+  expect heap.audit().list() == map
+}
+
+test "contents survive each change in the header's length" {
+  sizes = [0, 1, 243, 244, 2_291, 2_292, 2_293]
+  (old_size, size) = (each(sizes), each(sizes))
+  contents = List.filled_by(old_size, i => u8(255 - i % 251))
+
+  // There's no room for a second copy of a long block.
+  var heap = TinyHeap<2_296>(), block = heap.allocate(old_size)
+  heap.bytes(block).copy_from(contents)
+  heap.resize(edit block, size)
+  expect block.offset == 0
+  expect heap.bytes(block) == List.filled_by(size, i => if i < old_size { contents[i] } else { 0 })
+}

@@ -35,14 +35,52 @@ pub fn first_fit(edit memory: [u8], first_hole: Size, size: Size) -> Room? {
   none
 }
 
-// Puts a block of zeros at the start of a room, and makes a hole of what's left, however short.
-pub fn place_block(edit memory: [u8], room: Room, size: Size) {
-  require room.end <= memory.size <= header.max_memory, room.fits(size)
+// Finds room for a block's new size in its own span and the holes beside it. The hole before it is
+// only taken if it's needed, since finding it takes a walk, and using it moves the contents.
+pub fn adjacent_fit(memory: [u8], search_start: Size, block: Size, size: Size) -> Room? {
+  end = skip_holes(memory, block + header.block_span(memory, block))
+  in_place = Room { start: block, end }
+  if in_place.fits(size) { return in_place }
+
+  both_sides = Room { start: start_of_holes_before(memory, search_start, block), end }
+  if both_sides.fits(size) { both_sides } else { none }
+}
+
+// Returns the block's own offset if there's no hole just before it. Headers only lead forward, so
+// this walks up from `search_start`, which no hole comes before.
+fn start_of_holes_before(memory: [u8], search_start: Size, block: Size) -> Size {
+  below = memory[..block]
+  var at = search_start
+  while at < block {
+    start = skip_blocks(below, at)
+    at = skip_holes(below, start)
+    if at == block { return start }
+  }
+
+  block
+}
+
+// Puts a block at the start of a room, and makes a hole of what's left, however short. The first
+// `kept` bytes of its contents are already in place, and the rest become zeros.
+pub fn place_block(edit memory: [u8], room: Room, size: Size, kept: Size = 0) {
+  require room.end <= memory.size <= header.max_memory, room.fits(size), kept <= size
 
   end = room.start + header.span_for(size)
   header.write_block(edit memory, room.start, size)
-  memory[end - size..end].fill(0)
+  memory[end - size + kept..end].fill(0)
   if end < room.end { header.write_hole(edit memory, end, room.end - end) }
+}
+
+// Gives a block a new size at the start of a room, which may overlap the block.
+pub fn move_block(edit memory: [u8], block: Size, room: Room, size: Size) {
+  old_size = header.block_size(memory, block)
+  kept = min(old_size, size)
+  source = block + header.length_for(old_size)
+  target = room.start + header.length_for(size)
+
+  // The contents go first, since the new header or the leftover hole's may land where they were.
+  if source != target { memory.copy_items(source, target, kept) }
+  place_block(edit memory, room, size, kept)
 }
 
 // Turns a block into a hole of the same span.

@@ -72,7 +72,7 @@ test "a search merges the holes that it passes" {
   expect heap.memory[..4] == [0xfd, 0xfe, 0, 0xfd]
 
   expect heap.allocate(4).offset == 5
-  expect header.hole_span(heap.memory, 0) == 4
+  expect heap.memory[..3] == [0xff, 1, 0]  // This is one hole of four bytes.
 }
 
 test "freeing everything, in any order, restores the largest block" (seed: u64) {

@@ -1,0 +1,175 @@
+// Takes the same steps on a heap and on the model, and compares every block and hole after each.
+import random
+import tinyheap { Block, TinyHeap }
+import ./model { Model }
+
+// `free` and `resize` pick a live block by its index, counting round and round.
+type Step = allocate(Size) | free(Size) | resize(Size, Size)
+
+type Trial<capacity> {
+  heap: TinyHeap<capacity>,
+  blocks: List<Block>,
+  plain: Model,
+  rng: random.Rng,
+}
+
+fn Trial.new<capacity>() -> Trial<capacity> {
+  Trial { heap: TinyHeap<capacity>(), blocks: [], plain: Model { capacity }, rng: random.new(1) }
+}
+
+fn Trial.take_step<capacity>(edit self, step: Step) {
+  match step {
+    :allocate(size) => @allocate(size)
+    :free(pick) => if not @blocks.is_empty() { @free(pick % @blocks.size) }
+    :resize(pick, size) => if not @blocks.is_empty() { @resize(pick % @blocks.size, size) }
+  }
+
+  @compare()
+}
+
+fn Trial.allocate<capacity>(edit self, size: Size) {
+  if @plain.allocate(size) {
+    @blocks.push(@heap.allocate(size))
+    @scribble(@blocks.size - 1)
+  } else {
+    expect @heap.allocate(size) fails tinyheap.NoRoom { .. }
+  }
+}
+
+fn Trial.free<capacity>(edit self, index: Size) {
+  @heap.free(@blocks.remove(index))
+  _ = @plain.blocks.remove(index)
+}
+
+fn Trial.resize<capacity>(edit self, index: Size, size: Size) {
+  if @plain.resize(index, size) {
+    @heap.resize(edit @blocks[index], size)
+    @scribble(index)
+  } else {
+    expect @heap.resize(edit @blocks[index], size) fails tinyheap.NoRoom { .. }
+  }
+}
+
+// Checks a block's contents, and then overwrites all of them.
+fn Trial.scribble<capacity>(edit self, index: Size) {
+  edit contents = @plain.blocks[index].contents
+  expect @heap.bytes(@blocks[index]) == contents
+  for edit byte in contents { byte = u8(@rng.below(256)) }
+  @heap.bytes(@blocks[index]).copy_from(contents)
+}
+
+fn Trial.compare<capacity>(self) {
+  expect @heap.audit().list() == @plain.map()
+  for index, block in @blocks {
+    expected = @plain.blocks[index]
+    expect block.offset == expected.offset and @heap.bytes(block) == expected.contents
+  }
+
+  usage = @heap.usage()
+  expect usage.blocks == @blocks.size
+  expect usage.content_bytes == @plain.blocks.sum(block => block.contents.size)
+  expect usage.free_bytes == capacity - @plain.blocks.sum(block => model.span(block.contents.size))
+  expect usage.content_bytes + usage.header_bytes + usage.free_bytes == capacity
+  if usage.largest_allocation is some(size) {
+    expect @plain.lowest_fit(size) is not none and @plain.lowest_fit(size + 1) is none
+  } else {
+    expect usage.free_bytes == 0
+  }
+}
+
+// Shows that nothing was lost: every free byte can be allocated, and then freeing everything brings
+// back the largest block.
+fn Trial.fill_and_empty<capacity>(edit self, largest_size: Size) {
+  while @heap.usage().largest_allocation is some(size) { @allocate(size) }
+  @compare()
+  while not @blocks.is_empty() { @free(@rng.below(@blocks.size)) }
+  expect @heap.usage().largest_allocation == largest_size
+  expect @heap.allocate(largest_size).offset == 0
+}
+
+type SmallSize = Int where 0 <= it <= 24
+type SmallStep = allocate(SmallSize) | free(u8) | resize(u8, SmallSize)
+
+test "generated steps in a crowded heap" (steps: List<SmallStep>) {
+  var trial = Trial<24>()
+  for step in steps {
+    trial.take_step(match step {
+      :allocate(size) => :allocate(size)
+      :free(pick) => :free(pick)
+      :resize(pick, size) => :resize(pick, size)
+    })
+  }
+
+  trial.fill_and_empty(23)
+}
+
+test "generated steps of any size, in two kilobytes" (steps: List<Step>) {
+  var trial = Trial<2048>()
+  for step in steps { trial.take_step(step) }
+  trial.fill_and_empty(2046)
+}
+
+// Most sizes are tiny, or close to one at which the header grows.
+fn random_size(edit rng: random.Rng, capacity: Size) -> Size {
+  match rng.below(8) {
+    0..=2 => rng.below(4)
+    3 => rng.below(40)
+    4..=5 => 241 + rng.below(6)
+    6 => 2_289 + rng.below(6)
+    else => rng.below(capacity)
+  }
+}
+
+fn Trial.churn<capacity>(edit self, seed: u64) {
+  var rng = random.new(seed)
+  for _ in 0..400 {
+    size = random_size(edit rng, capacity)
+    pick = rng.below(1_000)
+    @take_step(match rng.below(7) {
+      0..=1 => :allocate(size)
+      2 => :free(pick)
+      else => :resize(pick, size)
+    })
+  }
+}
+
+test "a long run in two kilobytes" (seed: u64) {
+  var trial = Trial<2048>()
+  trial.churn(seed)
+  trial.fill_and_empty(2046)
+}
+
+test "a long run in the largest heap" (seed: u64) {
+  var trial = Trial<65_536>()
+  trial.churn(seed)
+  trial.fill_and_empty(65_533)
+}
+
+// The digits of `layout`, in base 3, say whether each byte starts a block (0), starts a hole (1) or
+// belongs to the region before it (2). No search has merged the holes yet.
+fn seven_bytes(layout: Int) -> Trial<7> {
+  digits = List.filled_by(7, at => layout / 3.pow(6 - at) % 3)
+  starts = List.filled_by(7, at => at).filter(at => digits[at] != 2)
+  var trial = Trial<7>()
+  for index, start in starts { trial.allocate((starts.get(index + 1) else 7) - start - 1) }
+  for index, start in reverse starts {
+    if digits[start] == 1 { trial.free(index) }
+  }
+
+  trial
+}
+
+test "every allocation and resize, in every layout of seven bytes" {
+  // The first byte has no region before it, so its digit stops short of 2.
+  for layout in 0..2 * 3.pow(6) {
+    block_count = seven_bytes(layout).blocks.size
+    for size in 0..=7 {
+      resizes = List.filled_by(block_count, index => Step.resize(index, size))
+      for step in resizes + [Step.allocate(size)] {
+        var trial = seven_bytes(layout)
+        trial.take_step(step)
+        trial.fill_and_empty(6)
+      }
+    }
+  }
+}

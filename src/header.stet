@@ -61,7 +61,14 @@ pub fn block_size(memory: [u8], at: Size) -> Size {
   first_medium_size + (tag - first_medium_tag) * 256 + Int(memory[at + 1])
 }
 
-pub fn block_span(memory: [u8], at: Size) -> Size { span_for(block_size(memory, at)) }
+pub fn block_span(memory: [u8], at: Size) -> Size {
+  claim result == span_for(block_size(memory, at))
+
+  // Each step of a walk waits for this answer, so a small block's is just one addition.
+  tag = Int(memory[at])
+  if tag < first_medium_tag { return tag + 1 }
+  span_for(block_size(memory, at))
+}
 
 pub fn hole_span(memory: [u8], at: Size) -> Size {
   require at < memory.size, is_hole(memory, at)

@@ -8,6 +8,8 @@ pub fn Room.fits(self, size: Size) -> Bool { header.span_for(size) <= @end - @st
 
 // Returns where the first hole from `start` on is, or the end of memory if there's none.
 pub fn skip_blocks(memory: [u8], start: Size) -> Size {
+  claim result >= start and (result >= memory.size or header.is_hole(memory, result))
+
   var at = start
   while at < memory.size and not header.is_hole(memory, at) { at += header.block_span(memory, at) }
 
@@ -16,6 +18,8 @@ pub fn skip_blocks(memory: [u8], start: Size) -> Size {
 
 // Returns where the first block from `start` on is, or the end of memory if there's none.
 pub fn skip_holes(memory: [u8], start: Size) -> Size {
+  claim result >= start and (result >= memory.size or not header.is_hole(memory, result))
+
   var at = start
   while at < memory.size and header.is_hole(memory, at) { at += header.hole_span(memory, at) }
   at
@@ -26,6 +30,8 @@ pub fn skip_holes(memory: [u8], start: Size) -> Size {
 pub fn first_fit(edit memory: [u8], first_hole: Size, size: Size) -> Room? {
   var start = first_hole
   while start < memory.size {
+    decreases memory.size - start
+
     room = Room { start, end: skip_holes(memory, start) }
     if room.fits(size) { return room }
     header.write_hole(edit memory, start, room.end - start)
@@ -52,6 +58,8 @@ fn start_of_holes_before(memory: [u8], search_start: Size, block: Size) -> Size 
   below = memory[..block]
   var at = search_start
   while at < block {
+    decreases block - at
+
     start = skip_blocks(below, at)
     at = skip_holes(below, start)
     if at == block { return start }
@@ -65,6 +73,16 @@ fn start_of_holes_before(memory: [u8], search_start: Size, block: Size) -> Size 
 pub fn place_block(edit memory: [u8], room: Room, size: Size, kept: Size = 0) {
   require room.end <= memory.size <= header.max_memory, room.fits(size), kept <= size
 
+  spec start = room.start + header.length_for(size)
+
+  claim holds_block(memory, room, size)
+  claim every i in start..start + size {
+    memory[i] == if i < start + kept { (old memory)[i] } else { 0 }
+  }
+
+  claim header.same_outside(old memory, memory, room.start, room.end)
+  claim never panics
+
   end = room.start + header.span_for(size)
   header.write_block(edit memory, room.start, size)
   memory[end - size + kept..end].fill(0)
@@ -73,6 +91,19 @@ pub fn place_block(edit memory: [u8], room: Room, size: Size, kept: Size = 0) {
 
 // Gives a block a new size at the start of a room, which may overlap the block.
 pub fn move_block(edit memory: [u8], block: Size, room: Room, size: Size) {
+  require room.end <= memory.size <= header.max_memory, room.fits(size)
+  require block + header.block_span(memory, block) <= memory.size
+
+  spec before = contents(old memory, block)
+
+  claim holds_block(memory, room, size)
+  claim every i in 0..size {
+    contents(memory, room.start)[i] == if i < before.size { before[i] } else { 0 }
+  }
+
+  claim header.same_outside(old memory, memory, room.start, room.end)
+  claim never panics
+
   old_size = header.block_size(memory, block)
   kept = min(old_size, size)
   source = block + header.length_for(old_size)
@@ -85,5 +116,25 @@ pub fn move_block(edit memory: [u8], block: Size, room: Room, size: Size) {
 
 // Turns a block into a hole of the same span.
 pub fn vacate(edit memory: [u8], block: Size) {
+  spec span = header.block_span(old memory, block)
+
+  claim header.is_hole(memory, block) and header.hole_span(memory, block) == span
+  claim header.same_outside(old memory, memory, block, block + span)
+
   header.write_hole(edit memory, block, header.block_span(memory, block))
+}
+
+// Whether a room has a block of exactly this size, and then one hole with all that's left, if any
+// is.
+pub spec fn holds_block(memory: [u8], room: Room, size: Size) -> Bool {
+  end = room.start + header.span_for(size)
+  not header.is_hole(memory, room.start)
+    and header.block_size(memory, room.start) == size
+    and (end == room.end
+      or (header.is_hole(memory, end) and end + header.hole_span(memory, end) == room.end))
+}
+
+pub spec fn contents(memory: [u8], block: Size) -> [u8] {
+  start = block + header.length_of_form(memory[block])
+  memory[start..start + header.block_size(memory, block)]
 }

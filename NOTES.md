@@ -17,3 +17,12 @@
 5. A resize uses the space on both sides of my block before it looks anywhere else.
 6. I'm refused only if there's no room, and a refusal leaves all my blocks as they were.
 7. The heap needs no memory from any other allocator, even for an audit.
+
+## Other rules
+- A resize to size 0 keeps the block, which then takes one byte. Only `free` gives it up.
+- A block that slides left goes to the very start of the hole before it, so what's left is one hole.
+- A block that shrinks keeps its offset.
+- No call moves another block to make room. "No room" means that no one stretch is long enough, even
+  if the free bytes add up to more.
+- The audit shows neighboring holes as one, whether or not a search has merged them yet.
+- Contents aren't aligned.

@@ -66,7 +66,7 @@ core, bench/main.stet measured about this for each call:
 |-|-:|-:|
 | Filling the heap with empty blocks, and freeing them | 4 ns | 4 ns |
 | Random calls on blocks of up to 31 bytes | 150 ns | 2.7 µs |
-| The longest search, with a header in every byte | 4 µs | 120 µs |
+| The longest search, with a header in every byte | 4 µs | 150 µs |
 
 ## What's proved
 

@@ -73,6 +73,8 @@ pub fn TinyHeap.resize<capacity>(edit self, edit block: Block, size: Size) fails
 
   // An adjacent room includes the block's old span, so only a distant one leaves that to be freed.
   if adjacent is none { rooms.vacate(edit @memory, old_offset) }
+
+  // Even growing in place needs this, since the block may now cover the old `search_start`.
   @search_start = min(@search_start, old_offset)
   block.offset = u16(room.start)
 }

@@ -1,5 +1,5 @@
 // Finds room for a block in a heap's memory, and lays the block out there.
-import ./header { Length }
+import ./header
 
 // A stretch of memory that a block may take. It starts and ends where a block or a hole does.
 pub data Room { start: Size, end: Size } where start <= end
@@ -26,7 +26,7 @@ pub fn skip_holes(memory: [u8], start: Size) -> Size {
 }
 
 // Finds the first hole that fits a block of this size, and merges the neighboring holes that it
-// passes.
+// passes. Those in the room that it returns are merged when a block is placed there.
 pub fn first_fit(edit memory: [u8], first_hole: Size, size: Size) -> Room? {
   var start = first_hole
   while start < memory.size {

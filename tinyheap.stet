@@ -23,8 +23,19 @@ pub unique type TinyHeap<capacity> {
 
   // A block or a hole starts here, and there are no holes before it. This saves each search a walk
   // over the blocks that are packed at the bottom.
-  search_start: u16 = 0,
-} where search_start < capacity <= max_capacity
+  search_start: PackedOffset = pack(0),
+} where search_start.value() < capacity <= max_capacity
+
+// A u16 has to be aligned, which would cost a heap of an odd capacity a byte of padding.
+type PackedOffset { bytes: [u8; 2] }
+
+fn pack(offset: u16) -> PackedOffset {
+  claim result.value() == offset
+
+  PackedOffset { bytes: offset.le_bytes() }
+}
+
+fn PackedOffset.value(self) -> u16 { @bytes.load_le16(0) }
 
 // The handle of an allocated block. It can't be copied, so a block can't be freed twice or used
 // once it's freed. Nothing ties it to its heap, so use it only with the one that it came from.
@@ -59,7 +70,7 @@ pub fn TinyHeap.allocate<capacity>(edit self, size: Size) -> Block fails NoRoom 
 // Turns a block into a hole, in constant time. A later search merges it with its neighbors.
 pub fn TinyHeap.free<capacity>(edit self, take block: Block) {
   rooms.vacate(edit @memory, block.offset)
-  @search_start = min(@search_start, block.offset)
+  @search_start = pack(min(@search_start.value(), block.offset))
 }
 
 // Changes a block's size, and updates its handle if it moves. The contents are cut short or padded
@@ -67,7 +78,7 @@ pub fn TinyHeap.free<capacity>(edit self, take block: Block) {
 // lowest hole that fits. If this fails, the block is as it was.
 pub fn TinyHeap.resize<capacity>(edit self, edit block: Block, size: Size) fails NoRoom {
   old_offset = block.offset
-  adjacent = rooms.adjacent_fit(@memory, @search_start, old_offset, size)
+  adjacent = rooms.adjacent_fit(@memory, @search_start.value(), old_offset, size)
   room = adjacent else @search(size)
   rooms.move_block(edit @memory, old_offset, room, size)
 
@@ -75,7 +86,7 @@ pub fn TinyHeap.resize<capacity>(edit self, edit block: Block, size: Size) fails
   if adjacent is none { rooms.vacate(edit @memory, old_offset) }
 
   // Even growing in place needs this, since the block may now cover the old `search_start`.
-  @search_start = min(@search_start, old_offset)
+  @search_start = pack(min(@search_start.value(), old_offset))
   block.offset = u16(room.start)
 }
 
@@ -93,7 +104,7 @@ pub fn TinyHeap.audit<capacity>(self) -> Audit { audit.regions(@memory) }
 pub fn TinyHeap.usage<capacity>(self) -> Usage { audit.usage(@memory) }
 
 fn TinyHeap.search<capacity>(edit self, size: Size) -> Room fails NoRoom {
-  first_hole = rooms.skip_blocks(@memory, @search_start)
-  if first_hole < capacity { @search_start = u16(first_hole) }
+  first_hole = rooms.skip_blocks(@memory, @search_start.value())
+  if first_hole < capacity { @search_start = pack(u16(first_hole)) }
   rooms.first_fit(edit @memory, first_hole, size) else fail NoRoom { size }
 }

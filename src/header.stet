@@ -14,6 +14,7 @@
 // A hole has room for its own length, so holes need only three tags, and nearly all the rest go to
 // one-byte headers. Each form counts on from where the last one stopped, so there's no way to write
 // a header that's longer than it has to be.
+import ./format { end_of, has_hole_tag, same_outside, shortest_span, size_at }
 
 // This is as far as a 16-bit offset reaches.
 pub const max_memory = 1 << 16
@@ -36,24 +37,34 @@ pub fn length_for(size: Size) -> Length {
   if size < first_medium_size { 1 } else if size < first_long_size { 2 } else { 3 }
 }
 
-pub fn span_for(size: Size) -> Int { length_for(size) + size }
+pub fn span_for(size: Size) -> Int {
+  claim result == shortest_span(size)
+
+  length_for(size) + size
+}
 
 // The size of the largest block that fits in a span. Just before a header grows, that leaves a
 // byte.
 pub fn largest_size_within(span: Size) -> Size {
   require span >= 1
 
-  claim every size: Size { (size <= result) == (span_for(size) <= span) }
+  claim every size: Size { (size <= result) == (shortest_span(size) <= span) }
 
   if span < span_for(first_medium_size) { return min(span - 1, first_medium_size - 1) }
   if span < span_for(first_long_size) { return min(span - 2, first_long_size - 1) }
   span - 3
 }
 
-pub fn is_hole(memory: [u8], at: Size) -> Bool { memory[at] >= one_byte_hole_tag }
+pub fn is_hole(memory: [u8], at: Size) -> Bool {
+  claim result == has_hole_tag(memory, at)
+
+  memory[at] >= one_byte_hole_tag
+}
 
 pub fn block_size(memory: [u8], at: Size) -> Size {
   require at < memory.size, not is_hole(memory, at)
+
+  claim result == size_at(memory, at)
 
   tag = Int(memory[at])
   if tag < first_medium_tag { return tag }
@@ -62,7 +73,7 @@ pub fn block_size(memory: [u8], at: Size) -> Size {
 }
 
 pub fn block_span(memory: [u8], at: Size) -> Size {
-  claim result == span_for(block_size(memory, at))
+  claim at + result == end_of(memory, at)
 
   // Each step of a walk waits for this answer, so a small block's is just one addition.
   tag = Int(memory[at])
@@ -73,6 +84,8 @@ pub fn block_span(memory: [u8], at: Size) -> Size {
 pub fn hole_span(memory: [u8], at: Size) -> Size {
   require at < memory.size, is_hole(memory, at)
 
+  claim at + result == end_of(memory, at)
+
   tag = memory[at]
   if tag == one_byte_hole_tag { return 1 }
   if tag == two_byte_hole_tag { return 2 }
@@ -82,7 +95,7 @@ pub fn hole_span(memory: [u8], at: Size) -> Size {
 pub fn write_block(edit memory: [u8], at: Size, size: Length) {
   require at + span_for(size) <= memory.size
 
-  claim not is_hole(memory, at) and block_size(memory, at) == size
+  claim not has_hole_tag(memory, at) and size_at(memory, at) == size
   claim same_outside(old memory, memory, at, at + length_for(size))
   claim never panics
 
@@ -101,7 +114,7 @@ pub fn write_block(edit memory: [u8], at: Size, size: Length) {
 pub fn write_hole(edit memory: [u8], at: Size, span: Length) {
   require span >= 1, at + span <= memory.size
 
-  claim is_hole(memory, at) and hole_span(memory, at) == span
+  claim has_hole_tag(memory, at) and end_of(memory, at) == at + span
   claim same_outside(old memory, memory, at, at + span)
   claim never panics
 
@@ -113,25 +126,4 @@ pub fn write_hole(edit memory: [u8], at: Size, span: Length) {
     memory[at] = long_hole_tag
     memory.store_le16(at + 1, u16(span - first_long_hole_span))
   }
-}
-
-// Whatever bytes describe a block, they use the form that `length_for` gives for its size, so no
-// shorter header describes it. The numbers are the table's, written out to check the constants.
-pub proof fn each_size_has_one_form(memory: [u8], at: Size) {
-  require at < memory.size, memory[at] <= 0xfc, at + length_of_form(memory[at]) <= memory.size
-
-  spec size = block_size(memory, at)
-
-  claim length_for(size) == length_of_form(memory[at])
-  claim length_for(size) == if size <= 243 { 1 } else if size <= 2_291 { 2 } else { 3 }
-}
-
-pub spec fn length_of_form(tag: u8) -> Int {
-  if tag <= 0xf3 { 1 } else if tag <= 0xfb { 2 } else { 3 }
-}
-
-// Whether a change to memory left every byte outside start..end alone.
-pub spec fn same_outside(before: [u8], after: [u8], start: Int, end: Int) -> Bool {
-  after.size == before.size
-    and every i in 0..before.size { start <= i < end or after[i] == before[i] }
 }

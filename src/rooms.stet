@@ -1,4 +1,5 @@
 // Finds room for a block in a heap's memory, and lays the block out there.
+import ./format { content_at, end_of, has_hole_tag, same_outside, shortest_span, size_at }
 import ./header
 
 // A stretch of memory that a block may take. It starts and ends where a block or a hole does.
@@ -8,7 +9,7 @@ pub fn Room.fits(self, size: Size) -> Bool { header.span_for(size) <= @end - @st
 
 // Returns where the first hole from `start` on is, or the end of memory if there's none.
 pub fn skip_blocks(memory: [u8], start: Size) -> Size {
-  claim result >= start and (result >= memory.size or header.is_hole(memory, result))
+  claim result >= start and (result >= memory.size or has_hole_tag(memory, result))
 
   var at = start
   while at < memory.size and not header.is_hole(memory, at) { at += header.block_span(memory, at) }
@@ -18,7 +19,7 @@ pub fn skip_blocks(memory: [u8], start: Size) -> Size {
 
 // Returns where the first block from `start` on is, or the end of memory if there's none.
 pub fn skip_holes(memory: [u8], start: Size) -> Size {
-  claim result >= start and (result >= memory.size or not header.is_hole(memory, result))
+  claim result >= start and (result >= memory.size or not has_hole_tag(memory, result))
 
   var at = start
   while at < memory.size and header.is_hole(memory, at) { at += header.hole_span(memory, at) }
@@ -80,7 +81,7 @@ pub fn place_block(edit memory: [u8], room: Room, size: Size, kept: Size = 0) {
     memory[i] == if i < start + kept { (old memory)[i] } else { 0 }
   }
 
-  claim header.same_outside(old memory, memory, room.start, room.end)
+  claim same_outside(old memory, memory, room.start, room.end)
   claim never panics
 
   end = room.start + header.span_for(size)
@@ -94,14 +95,12 @@ pub fn move_block(edit memory: [u8], block: Size, room: Room, size: Size) {
   require room.end <= memory.size <= header.max_memory, room.fits(size)
   require block + header.block_span(memory, block) <= memory.size
 
-  spec before = contents(old memory, block)
-
   claim holds_block(memory, room, size)
   claim every i in 0..size {
-    contents(memory, room.start)[i] == if i < before.size { before[i] } else { 0 }
+    content_at(memory, room.start, i) == content_at(old memory, block, i)
   }
 
-  claim header.same_outside(old memory, memory, room.start, room.end)
+  claim same_outside(old memory, memory, room.start, room.end)
   claim never panics
 
   old_size = header.block_size(memory, block)
@@ -116,25 +115,20 @@ pub fn move_block(edit memory: [u8], block: Size, room: Room, size: Size) {
 
 // Turns a block into a hole of the same span.
 pub fn vacate(edit memory: [u8], block: Size) {
-  spec span = header.block_span(old memory, block)
+  spec end = end_of(old memory, block)
 
-  claim header.is_hole(memory, block) and header.hole_span(memory, block) == span
-  claim header.same_outside(old memory, memory, block, block + span)
+  claim has_hole_tag(memory, block) and end_of(memory, block) == end
+  claim same_outside(old memory, memory, block, end)
 
   header.write_hole(edit memory, block, header.block_span(memory, block))
 }
 
 // Whether a room has a block of exactly this size, and then one hole with all that's left, if any
 // is.
-pub spec fn holds_block(memory: [u8], room: Room, size: Size) -> Bool {
-  end = room.start + header.span_for(size)
-  not header.is_hole(memory, room.start)
-    and header.block_size(memory, room.start) == size
-    and (end == room.end
-      or (header.is_hole(memory, end) and end + header.hole_span(memory, end) == room.end))
-}
-
-pub spec fn contents(memory: [u8], block: Size) -> [u8] {
-  start = block + header.length_of_form(memory[block])
-  memory[start..start + header.block_size(memory, block)]
+pub spec fn holds_block(memory: [u8], room: Room, size: Int) -> Bool {
+  end = room.start + shortest_span(size)
+  not has_hole_tag(memory, room.start)
+    and size_at(memory, room.start) == size
+    and end_of(memory, room.start) == end
+    and (end == room.end or (has_hole_tag(memory, end) and end_of(memory, end) == room.end))
 }

@@ -2,7 +2,7 @@
 // checked where something calls it, so this makes every call that a user can.
 import ./tinyheap { NoRoom, TinyHeap }
 
-pub fn use_every_call(size: Size, new_size: Size) -> Int fails NoRoom {
+pub fn use_every_call(size: Size, new_size: Size) -> Bool fails NoRoom {
   claim never allocates
   claim terminates
 
@@ -10,5 +10,5 @@ pub fn use_every_call(size: Size, new_size: Size) -> Int fails NoRoom {
   heap.bytes(block).fill(1)
   heap.resize(edit block, new_size)
   heap.free(block)
-  heap.audit().count() + heap.usage().blocks
+  heap.audit().any(region => region.span == heap.usage().free_bytes)
 }

@@ -5,6 +5,8 @@
 
 pub module
 
+must only panic explicitly
+
 import ./src/audit
 import ./src/header
 import ./src/rooms { Room }
@@ -104,7 +106,9 @@ pub fn TinyHeap.audit<capacity>(self) -> Audit { audit.regions(@memory) }
 pub fn TinyHeap.usage<capacity>(self) -> Usage { audit.usage(@memory) }
 
 fn TinyHeap.search<capacity>(edit self, size: Size) -> Room fails NoRoom {
-  first_hole = rooms.skip_blocks(@memory, @search_start.value())
+  claim if succeeds { result.end <= capacity and result.fits(size) }
+
+  first_hole = rooms.skip_blocks(@memory, @search_start.value(), capacity)
   if first_hole < capacity { @search_start = pack(u16(first_hole)) }
   rooms.first_fit(edit @memory, first_hole, size) else fail NoRoom { size }
 }

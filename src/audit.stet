@@ -10,10 +10,13 @@ pub data Region { offset: Size, span: Size, kind: RegionKind }
 
 // Goes through a heap's regions, from the lowest up. Neighboring holes count as one, whether or not
 // a search has merged them yet, since that's how an allocation would find them.
-pub type Audit { memory: [u8], at: Size }
+pub type Audit { memory: [u8], at: Size } where at <= memory.size
 
 pub Audit is Iterator {
   fn next(edit self) -> Region? {
+    claim result is none or old @at < @at <= @memory.size
+    claim @memory.size == old @memory.size
+
     if @at == @memory.size { return none }
     region = region_at(@memory, @at)
     @at += region.span
@@ -24,6 +27,10 @@ pub Audit is Iterator {
 pub fn regions(memory: [u8]) -> Audit { Audit { memory, at: 0 } }
 
 fn region_at(memory: [u8], offset: Size) -> Region {
+  require offset < memory.size
+
+  claim offset < offset + result.span <= memory.size
+
   if header.is_hole(memory, offset) {
     return Region { offset, span: rooms.skip_holes(memory, offset) - offset, kind: :hole }
   }

@@ -56,40 +56,78 @@ pub fn largest_size_within(span: Size) -> Size {
 }
 
 pub fn is_hole(memory: [u8], at: Size) -> Bool {
+  require at < memory.size
+
   claim result == has_hole_tag(memory, at)
 
   memory[at] >= one_byte_hole_tag
 }
 
 pub fn block_size(memory: [u8], at: Size) -> Size {
-  require at < memory.size, not is_hole(memory, at)
+  claim not has_hole_tag(memory, at) and result == size_at(memory, at)
+  claim at + span_for(result) <= memory.size
 
-  claim result == size_at(memory, at)
-
+  check_inside(memory, at + 1)
+  if is_hole(memory, at) { wrong_heap() }
   tag = Int(memory[at])
-  if tag < first_medium_tag { return tag }
-  if tag == long_tag { return first_long_size + Int(memory.load_le16(at + 1)) }
-  first_medium_size + (tag - first_medium_tag) * 256 + Int(memory[at + 1])
+  size = if tag < first_medium_tag {
+    tag
+  } else if tag < long_tag {
+    check_inside(memory, at + 2)
+    first_medium_size + (tag - first_medium_tag) * 256 + Int(memory[at + 1])
+  } else {
+    first_long_size + number_after_tag(memory, at)
+  }
+
+  check_inside(memory, at + span_for(size))
+  size
 }
 
 pub fn block_span(memory: [u8], at: Size) -> Size {
   claim at + result == end_of(memory, at)
+  claim at < at + result <= memory.size
 
   // Each step of a walk waits for this answer, so a small block's is just one addition.
+  check_inside(memory, at + 1)
   tag = Int(memory[at])
-  if tag < first_medium_tag { return tag + 1 }
-  span_for(block_size(memory, at))
+  if tag >= first_medium_tag { return span_for(block_size(memory, at)) }
+  check_inside(memory, at + tag + 1)
+  tag + 1
 }
 
 pub fn hole_span(memory: [u8], at: Size) -> Size {
   require at < memory.size, is_hole(memory, at)
 
   claim at + result == end_of(memory, at)
+  claim at < at + result <= memory.size
 
   tag = memory[at]
   if tag == one_byte_hole_tag { return 1 }
-  if tag == two_byte_hole_tag { return 2 }
-  first_long_hole_span + Int(memory.load_le16(at + 1))
+  span = if tag == two_byte_hole_tag {
+    2
+  } else {
+    first_long_hole_span + number_after_tag(memory, at)
+  }
+
+  check_inside(memory, at + span)
+  span
+}
+
+fn number_after_tag(memory: [u8], at: Size) -> Length {
+  check_inside(memory, at + 3)
+  memory.load_le16(at + 1)
+}
+
+fn check_inside(memory: [u8], end: Int) {
+  claim end <= memory.size
+
+  if end > memory.size { wrong_heap() }
+}
+
+// The package's only panic. A header that makes no sense means that this call or an earlier one was
+// given another heap's handle.
+pub fn wrong_heap() -> never {
+  panic("a handle was used with a heap that it didn't come from")
 }
 
 pub fn write_block(edit memory: [u8], at: Size, size: Length) {

@@ -7,19 +7,25 @@ pub data Room { start: Size, end: Size } where start <= end
 
 pub fn Room.fits(self, size: Size) -> Bool { header.span_for(size) <= @end - @start }
 
-// Returns where the first hole from `start` on is, or the end of memory if there's none.
-pub fn skip_blocks(memory: [u8], start: Size) -> Size {
-  claim result >= start and (result >= memory.size or has_hole_tag(memory, result))
+// Returns where the first hole in start..end is, or `end` if there's none.
+pub fn skip_blocks(memory: [u8], start: Size, end: Size) -> Size {
+  require start <= end <= memory.size
+
+  claim start <= result <= memory.size
+  claim result >= end or header.is_hole(memory, result)
 
   var at = start
-  while at < memory.size and not header.is_hole(memory, at) { at += header.block_span(memory, at) }
+  while at < end and not header.is_hole(memory, at) { at += header.block_span(memory, at) }
 
   at
 }
 
 // Returns where the first block from `start` on is, or the end of memory if there's none.
 pub fn skip_holes(memory: [u8], start: Size) -> Size {
-  claim result >= start and (result >= memory.size or not has_hole_tag(memory, result))
+  require start <= memory.size
+
+  claim start <= result <= memory.size
+  claim result == memory.size or not header.is_hole(memory, result)
 
   var at = start
   while at < memory.size and header.is_hole(memory, at) { at += header.hole_span(memory, at) }
@@ -29,6 +35,11 @@ pub fn skip_holes(memory: [u8], start: Size) -> Size {
 // Finds the first hole that fits a block of this size, and merges the neighboring holes that it
 // passes. Those in the room that it returns are merged when a block is placed there.
 pub fn first_fit(edit memory: [u8], first_hole: Size, size: Size) -> Room? {
+  require memory.size <= header.max_memory
+  require first_hole >= memory.size or header.is_hole(memory, first_hole)
+
+  claim if result is some(room) { room.end <= memory.size and room.fits(size) }
+
   var start = first_hole
   while start < memory.size {
     decreases memory.size - start
@@ -36,7 +47,7 @@ pub fn first_fit(edit memory: [u8], first_hole: Size, size: Size) -> Room? {
     room = Room { start, end: skip_holes(memory, start) }
     if room.fits(size) { return room }
     header.write_hole(edit memory, start, room.end - start)
-    start = skip_blocks(memory, room.end)
+    start = skip_blocks(memory, room.end, memory.size)
   }
 
   none
@@ -45,6 +56,8 @@ pub fn first_fit(edit memory: [u8], first_hole: Size, size: Size) -> Room? {
 // Finds room for a block's new size in its own span and the holes beside it. The hole before it is
 // only taken if it's needed, since finding it takes a walk, and using it moves the contents.
 pub fn adjacent_fit(memory: [u8], search_start: Size, block: Size, size: Size) -> Room? {
+  claim if result is some(room) { room.end <= memory.size and room.fits(size) }
+
   end = skip_holes(memory, block + header.block_span(memory, block))
   in_place = Room { start: block, end }
   if in_place.fits(size) { return in_place }
@@ -56,13 +69,16 @@ pub fn adjacent_fit(memory: [u8], search_start: Size, block: Size, size: Size) -
 // Returns the block's own offset if there's no hole just before it. Headers only lead forward, so
 // this walks up from `search_start`, which no hole comes before.
 fn start_of_holes_before(memory: [u8], search_start: Size, block: Size) -> Size {
-  below = memory[..block]
+  require block <= memory.size
+
+  claim result <= block
+
   var at = search_start
   while at < block {
     decreases block - at
 
-    start = skip_blocks(below, at)
-    at = skip_holes(below, start)
+    start = skip_blocks(memory, at, block)
+    at = skip_holes(memory, start)
     if at == block { return start }
   }
 
@@ -93,7 +109,6 @@ pub fn place_block(edit memory: [u8], room: Room, size: Size, kept: Size = 0) {
 // Gives a block a new size at the start of a room, which may overlap the block.
 pub fn move_block(edit memory: [u8], block: Size, room: Room, size: Size) {
   require room.end <= memory.size <= header.max_memory, room.fits(size)
-  require block + header.block_span(memory, block) <= memory.size
 
   claim holds_block(memory, room, size)
   claim every i in 0..size {
@@ -101,7 +116,10 @@ pub fn move_block(edit memory: [u8], block: Size, room: Room, size: Size) {
   }
 
   claim same_outside(old memory, memory, room.start, room.end)
-  claim never panics
+  claim never panics except [header.wrong_heap]
+  claim before header.wrong_heap() {
+    has_hole_tag(old memory, block) or end_of(old memory, block) > old memory.size
+  }
 
   old_size = header.block_size(memory, block)
   kept = min(old_size, size)
@@ -115,6 +133,8 @@ pub fn move_block(edit memory: [u8], block: Size, room: Room, size: Size) {
 
 // Turns a block into a hole of the same span.
 pub fn vacate(edit memory: [u8], block: Size) {
+  require memory.size <= header.max_memory
+
   spec end = end_of(old memory, block)
 
   claim has_hole_tag(memory, block) and end_of(memory, block) == end

@@ -9,6 +9,7 @@ must only panic explicitly
 
 import ./src/audit
 import ./src/header
+import ./src/layout
 import ./src/rooms { Room }
 
 pub type Audit = audit.Audit
@@ -57,6 +58,9 @@ NoRoom is Shown {
 pub fn TinyHeap.new<capacity>() -> TinyHeap<capacity> {
   require 1 <= capacity <= max_capacity
 
+  claim result.is_valid() and result.is_empty()
+  claim never panics
+
   var memory = [u8(0); capacity]
   header.write_hole(edit memory, 0, capacity)
   TinyHeap { memory }
@@ -71,6 +75,16 @@ pub fn TinyHeap.allocate<capacity>(edit self, size: Size) -> Block fails NoRoom 
 
 // Turns a block into a hole, in constant time. A later search merges it with its neighbors.
 pub fn TinyHeap.free<capacity>(edit self, take block: Block) {
+  spec is_fair = (old self).owns(old block)
+
+  claim if is_fair { @is_valid() and not @has_block(block.offset) }
+  claim if is_fair {
+    every at in 0..capacity { at == block.offset or @same_block(old self, at) }
+  }
+
+  claim never panics except [header.wrong_heap]
+  claim before header.wrong_heap() { not is_fair }
+
   rooms.vacate(edit @memory, block.offset)
   @search_start = pack(min(@search_start.value(), block.offset))
 }
@@ -111,4 +125,29 @@ fn TinyHeap.search<capacity>(edit self, size: Size) -> Room fails NoRoom {
   first_hole = rooms.skip_blocks(@memory, @search_start.value(), capacity)
   if first_hole < capacity { @search_start = pack(u16(first_hole)) }
   rooms.first_fit(edit @memory, first_hole, size) else fail NoRoom { size }
+}
+
+// The claims above are written in terms of these definitions, which are never compiled.
+
+// Blocks and holes cover the heap with no gap or overlap, and a search would miss none of the
+// holes. This can't be a claim on the type, since another heap's handle can break it.
+pub spec fn TinyHeap.is_valid<capacity>(self) -> Bool {
+  layout.only_blocks(@memory, 0, @search_start.value())
+}
+
+pub spec fn TinyHeap.has_block<capacity>(self, offset: Int) -> Bool {
+  layout.is_block(@memory, offset)
+}
+
+pub spec fn TinyHeap.is_empty<capacity>(self) -> Bool {
+  every offset in 0..capacity { not @has_block(offset) }
+}
+
+pub spec fn TinyHeap.owns<capacity>(self, block: Block) -> Bool {
+  @is_valid() and @has_block(block.offset)
+}
+
+// Whether both heaps have a block here, with the same size and contents, or neither has one.
+pub spec fn TinyHeap.same_block<capacity>(self, other: TinyHeap<capacity>, offset: Int) -> Bool {
+  layout.same_block(other.memory, @memory, offset)
 }

@@ -30,12 +30,15 @@ pub spec fn end_of(memory: [u8], at: Int) -> Int {
   header_end(memory, at) + size_at(memory, at)
 }
 
-// One byte of a block's contents. Past its size that's 0, which is what a resize pads it with.
-pub spec fn content_at(memory: [u8], block: Int, index: Int) -> Int {
-  if index < size_at(memory, block) {
-    byte_at(memory, header_end(memory, block) + index)
-  } else {
-    0
+pub spec fn contents(memory: [u8], block: Int) -> [u8] {
+  end = end_of(memory, block)
+  if block >= 0 and end <= memory.size { memory[header_end(memory, block)..end] } else { [] }
+}
+
+// Whether `after` is `before`, cut short or padded with zeros to this size.
+pub spec fn is_resized(before: [u8], after: [u8], size: Int) -> Bool {
+  after.size == size and every i in 0..size {
+    after[i] == if i < before.size { before[i] } else { 0 }
   }
 }
 

@@ -1,6 +1,7 @@
 // Finds room for a block in a heap's memory, and lays the block out there.
-import ./format { content_at, end_of, has_hole_tag, same_outside, shortest_span, size_at }
+import ./format { contents, end_of, has_hole_tag, is_resized, same_outside, shortest_span, size_at }
 import ./header
+import ./layout { is_block, is_hole, is_tiled, same_block }
 
 // A stretch of memory that a block may take. It starts and ends where a block or a hole does.
 pub data Room { start: Size, end: Size } where start <= end
@@ -111,10 +112,7 @@ pub fn move_block(edit memory: [u8], block: Size, room: Room, size: Size) {
   require room.end <= memory.size <= header.max_memory, room.fits(size)
 
   claim holds_block(memory, room, size)
-  claim every i in 0..size {
-    content_at(memory, room.start, i) == content_at(old memory, block, i)
-  }
-
+  claim is_resized(contents(old memory, block), contents(memory, room.start), size)
   claim same_outside(old memory, memory, room.start, room.end)
   claim never panics except [header.wrong_heap]
   claim before header.wrong_heap() {
@@ -139,8 +137,17 @@ pub fn vacate(edit memory: [u8], block: Size) {
 
   claim has_hole_tag(memory, block) and end_of(memory, block) == end
   claim same_outside(old memory, memory, block, end)
+  claim if is_tiled(old memory) and is_block(old memory, block) {
+    is_tiled(memory) and is_hole(memory, block) and every at in 0..memory.size {
+      at == block
+        or (same_block(old memory, memory, at) and is_hole(memory, at) == is_hole(old memory, at))
+    }
+  }
 
   header.write_hole(edit memory, block, header.block_span(memory, block))
+  proof if is_tiled(old memory) and is_block(old memory, block) {
+    layout.rewriting_a_stretch(old memory, memory, block, end)
+  }
 }
 
 // Whether a room has a block of exactly this size, and then one hole with all that's left, if any

@@ -1,0 +1,133 @@
+// What a heap's memory holds as a whole, for claims to use. None of this is compiled.
+//
+// A block's contents can look like headers, so a byte only counts as one if a walk from the start
+// of memory lands on it.
+import ./format { contents, end_of, has_hole_tag, same_outside }
+
+// Whether a walk over the headers that starts at `from` lands on `to`.
+spec fn leads_to(memory: [u8], from: Int, to: Int) -> Bool {
+  decreases to - from
+
+  if from >= to { return from == to }
+  end_of(memory, from) <= to and leads_to(memory, end_of(memory, from), to)
+}
+
+// Whether a block or a hole starts here, or the last one ends here.
+pub spec fn is_boundary(memory: [u8], at: Int) -> Bool {
+  opaque
+
+  claim if at <= 0 { result == (at == 0) }
+
+  leads_to(memory, 0, at)
+}
+
+// Whether the blocks and holes cover memory exactly, each starting where the one before it ends.
+pub spec fn is_tiled(memory: [u8]) -> Bool { is_boundary(memory, memory.size) }
+
+pub spec fn is_block(memory: [u8], at: Int) -> Bool {
+  at < memory.size and is_boundary(memory, at) and not has_hole_tag(memory, at)
+}
+
+pub spec fn is_hole(memory: [u8], at: Int) -> Bool {
+  at < memory.size and is_boundary(memory, at) and has_hole_tag(memory, at)
+}
+
+// Whether start..end is made of whole regions, in memory that's tiled.
+pub spec fn is_stretch(memory: [u8], start: Int, end: Int) -> Bool {
+  is_tiled(memory)
+    and is_boundary(memory, start)
+    and is_boundary(memory, end)
+    and start <= end <= memory.size
+}
+
+pub spec fn only_blocks(memory: [u8], start: Int, end: Int) -> Bool {
+  is_stretch(memory, start, end) and every at in start..end { not is_hole(memory, at) }
+}
+
+// Whether both memories have the same block here, or neither has one.
+pub spec fn same_block(before: [u8], after: [u8], at: Int) -> Bool {
+  is_block(after, at) == is_block(before, at)
+    and if is_block(before, at) {
+      end_of(after, at) == end_of(before, at) and contents(after, at) == contents(before, at)
+    }
+}
+
+// A region ends at a boundary, and has none inside it.
+pub proof fn next_boundary(memory: [u8], at: Int) {
+  about is_boundary(memory, at), end_of(memory, at)
+
+  require is_boundary(memory, at)
+
+  claim is_boundary(memory, end_of(memory, at)) by {
+    walk_goes_on(memory, 0, at, end_of(memory, at))
+  }
+
+  claim every inside in at + 1..end_of(memory, at) { not is_boundary(memory, inside) } by {
+    walk_goes_on(memory, 0, at, inside)
+  }
+}
+
+// Every change to the layout writes one or two regions over a stretch. That leaves memory tiled,
+// and each region outside the stretch as it was.
+pub proof fn rewriting_a_stretch(before: [u8], after: [u8], start: Int, end: Int) {
+  require is_stretch(before, start, end), same_outside(before, after, start, end)
+  require end_of(after, start) == end or end_of(after, end_of(after, start)) == end
+
+  claim is_stretch(after, start, end)
+  claim every at in start + 1..end { is_boundary(after, at) == (at == end_of(after, start)) }
+  claim every at in 0..before.size {
+    start <= at < end
+      or (same_block(before, after, at) and is_hole(after, at) == is_hole(before, at))
+  }
+
+  prove every at in 0..before.size {
+    if is_boundary(before, at) and not (start <= at < end) { reads_the_same(before, after, at) }
+  } by {
+    next_boundary(before, at)
+    untouched_region(before, after, start, end, at)
+  }
+
+  same_walk(before, after, 0, start)
+  next_boundary(after, start)
+  next_boundary(after, end_of(after, start))
+  same_walk(before, after, end, before.size)
+}
+
+proof fn walk_goes_on(memory: [u8], from: Int, via: Int, to: Int) {
+  require leads_to(memory, from, via), via <= to
+  decreases via - from
+
+  claim leads_to(memory, from, to) == leads_to(memory, via, to)
+
+  if from < via { walk_goes_on(memory, end_of(memory, from), via, to) }
+}
+
+proof fn same_walk(before: [u8], after: [u8], from: Int, to: Int) {
+  require is_boundary(before, from), is_boundary(after, from), is_boundary(before, to), from <= to
+  require every at in from..to {
+    if is_boundary(before, at) { end_of(after, at) == end_of(before, at) }
+  }
+
+  decreases to - from
+
+  claim every at in from..=to { is_boundary(after, at) == is_boundary(before, at) }
+
+  if from < to {
+    next_boundary(before, from)
+    next_boundary(after, from)
+    same_walk(before, after, end_of(before, from), to)
+  }
+}
+
+proof fn untouched_region(before: [u8], after: [u8], start: Int, end: Int, at: Int) {
+  require same_outside(before, after, start, end), 0 <= at, end_of(before, at) <= before.size
+  require end_of(before, at) <= start or end <= at
+
+  claim reads_the_same(before, after, at)
+}
+
+spec fn reads_the_same(before: [u8], after: [u8], at: Int) -> Bool {
+  has_hole_tag(after, at) == has_hole_tag(before, at)
+    and end_of(after, at) == end_of(before, at)
+    and contents(after, at) == contents(before, at)
+}

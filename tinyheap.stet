@@ -8,6 +8,7 @@ pub module
 must only panic explicitly
 
 import ./src/audit
+import ./src/format
 import ./src/header
 import ./src/layout
 import ./src/rooms { Room }
@@ -68,6 +69,36 @@ pub fn TinyHeap.new<capacity>() -> TinyHeap<capacity> {
 
 // Allocates a block of `size` zeros, in the lowest hole that fits it.
 pub fn TinyHeap.allocate<capacity>(edit self, size: Size) -> Block fails NoRoom {
+  spec was = old self
+
+  claim if was.is_valid() { @is_valid() }
+
+  // It's refused only if the block fits nowhere, and then no block changes.
+  claim if was.is_valid() and fails {
+    every at in 0..capacity { not was.has_room(at, size) }
+  }
+
+  claim if was.is_valid() and fails {
+    every at in 0..capacity { @same_block(was, at) }
+  }
+
+  // Otherwise it takes the lowest place that overlaps no block, and changes no other.
+  claim if was.is_valid() and succeeds {
+    was.has_room(result.offset, size)
+      and every at in 0..result.offset { not was.has_room(at, size) }
+  }
+
+  claim if was.is_valid() and succeeds {
+    @owns(result) and format.is_resized([], @contents(result.offset), size)
+  }
+
+  claim if was.is_valid() and succeeds {
+    every at in 0..capacity { at == result.offset or @same_block(was, at) }
+  }
+
+  claim never panics except [header.wrong_heap]
+  claim before header.wrong_heap() { not was.is_valid() }
+
   room = @search(size)
   rooms.place_block(edit @memory, room, size)
   Block { offset: u16(room.start) }
@@ -120,7 +151,15 @@ pub fn TinyHeap.audit<capacity>(self) -> Audit { audit.regions(@memory) }
 pub fn TinyHeap.usage<capacity>(self) -> Usage { audit.usage(@memory) }
 
 fn TinyHeap.search<capacity>(edit self, size: Size) -> Room fails NoRoom {
+  spec was = old self
+
   claim if succeeds { result.end <= capacity and result.fits(size) }
+  claim if was.is_valid() { @is_valid() and layout.same_blocks(was.memory, @memory) }
+  claim if was.is_valid() and succeeds { layout.only_holes(@memory, result.start, result.end) }
+  claim if was.is_valid() and succeeds { layout.is_free(was.memory, result.start, result.end) }
+  claim if was.is_valid() {
+    every at in 0..(if succeeds { result.start } else { capacity }) { not was.has_room(at, size) }
+  }
 
   first_hole = rooms.skip_blocks(@memory, @search_start.value(), capacity)
   if first_hole < capacity { @search_start = pack(u16(first_hole)) }
@@ -145,6 +184,15 @@ pub spec fn TinyHeap.is_empty<capacity>(self) -> Bool {
 
 pub spec fn TinyHeap.owns<capacity>(self, block: Block) -> Bool {
   @is_valid() and @has_block(block.offset)
+}
+
+pub spec fn TinyHeap.contents<capacity>(self, offset: Int) -> [u8] {
+  format.contents(@memory, offset)
+}
+
+// Whether a block of this size could start here, without overlapping another or the heap's end.
+pub spec fn TinyHeap.has_room<capacity>(self, offset: Int, size: Int) -> Bool {
+  layout.is_free(@memory, offset, offset + format.shortest_span(size))
 }
 
 // Whether both heaps have a block here, with the same size and contents, or neither has one.

@@ -44,12 +44,35 @@ pub spec fn only_blocks(memory: [u8], start: Int, end: Int) -> Bool {
   is_stretch(memory, start, end) and every at in start..end { not is_hole(memory, at) }
 }
 
+pub spec fn only_holes(memory: [u8], start: Int, end: Int) -> Bool {
+  is_stretch(memory, start, end) and every at in start..end { not is_block(memory, at) }
+}
+
+// Whether start..end is inside memory and overlaps no block. This doesn't look at the holes, so a
+// byte that the allocator had lost track of would count as free.
+pub spec fn is_free(memory: [u8], start: Int, end: Int) -> Bool {
+  0 <= start <= end <= memory.size and every at in 0..end {
+    if is_block(memory, at) { end_of(memory, at) <= start }
+  }
+}
+
 // Whether both memories have the same block here, or neither has one.
 pub spec fn same_block(before: [u8], after: [u8], at: Int) -> Bool {
   is_block(after, at) == is_block(before, at)
     and if is_block(before, at) {
       end_of(after, at) == end_of(before, at) and contents(after, at) == contents(before, at)
     }
+}
+
+pub spec fn same_blocks(before: [u8], after: [u8]) -> Bool {
+  after.size == before.size and every at in 0..before.size { same_block(before, after, at) }
+}
+
+pub spec fn same_regions_outside(before: [u8], after: [u8], start: Int, end: Int) -> Bool {
+  every at in 0..before.size {
+    start <= at < end
+      or (same_block(before, after, at) and is_hole(after, at) == is_hole(before, at))
+  }
 }
 
 // A region ends at a boundary, and has none inside it.
@@ -67,6 +90,35 @@ pub proof fn next_boundary(memory: [u8], at: Int) {
   }
 }
 
+pub proof fn holes_are_free(memory: [u8], start: Int, end: Int) {
+  about only_holes(memory, start, end)
+
+  require only_holes(memory, start, end)
+
+  claim is_free(memory, start, end)
+}
+
+pub proof fn same_blocks_leave_same_space(before: [u8], after: [u8], span: Int) {
+  require same_blocks(before, after)
+
+  claim every at in 0..before.size {
+    is_free(before, at, at + span) == is_free(after, at, at + span)
+  }
+}
+
+// No free space starts among blocks that have no hole between them.
+pub proof fn blocks_leave_no_gap(memory: [u8], start: Int, end: Int, span: Int) {
+  require only_blocks(memory, start, end), span >= 1
+  decreases end - start
+
+  claim every at in start..end { not is_free(memory, at, at + span) }
+
+  if start < end {
+    next_boundary(memory, start)
+    blocks_leave_no_gap(memory, end_of(memory, start), end, span)
+  }
+}
+
 // Every change to the layout writes one or two regions over a stretch. That leaves memory tiled,
 // and each region outside the stretch as it was.
 pub proof fn rewriting_a_stretch(before: [u8], after: [u8], start: Int, end: Int) {
@@ -75,10 +127,7 @@ pub proof fn rewriting_a_stretch(before: [u8], after: [u8], start: Int, end: Int
 
   claim is_stretch(after, start, end)
   claim every at in start + 1..end { is_boundary(after, at) == (at == end_of(after, start)) }
-  claim every at in 0..before.size {
-    start <= at < end
-      or (same_block(before, after, at) and is_hole(after, at) == is_hole(before, at))
-  }
+  claim same_regions_outside(before, after, start, end)
 
   prove every at in 0..before.size {
     if is_boundary(before, at) and not (start <= at < end) { reads_the_same(before, after, at) }

@@ -1,7 +1,10 @@
 // Finds room for a block in a heap's memory, and lays the block out there.
 import ./format { contents, end_of, has_hole_tag, is_resized, same_outside, shortest_span, size_at }
 import ./header
-import ./layout { is_block, is_hole, is_tiled, same_block }
+import ./layout {
+  is_block, is_free, is_hole, is_stretch, is_tiled, only_blocks, only_holes, same_blocks,
+  same_regions_outside,
+}
 
 // A stretch of memory that a block may take. It starts and ends where a block or a hole does.
 pub data Room { start: Size, end: Size } where start <= end
@@ -14,9 +17,14 @@ pub fn skip_blocks(memory: [u8], start: Size, end: Size) -> Size {
 
   claim start <= result <= memory.size
   claim result >= end or header.is_hole(memory, result)
+  claim if is_stretch(memory, start, end) { result <= end and only_blocks(memory, start, result) }
 
   var at = start
-  while at < end and not header.is_hole(memory, at) { at += header.block_span(memory, at) }
+  while at < end and not header.is_hole(memory, at) {
+    invariant if is_stretch(memory, start, end) { at <= end and only_blocks(memory, start, at) }
+
+    at += header.block_span(memory, at)
+  }
 
   at
 }
@@ -27,9 +35,15 @@ pub fn skip_holes(memory: [u8], start: Size) -> Size {
 
   claim start <= result <= memory.size
   claim result == memory.size or not header.is_hole(memory, result)
+  claim if is_stretch(memory, start, memory.size) { only_holes(memory, start, result) }
 
   var at = start
-  while at < memory.size and header.is_hole(memory, at) { at += header.hole_span(memory, at) }
+  while at < memory.size and header.is_hole(memory, at) {
+    invariant if is_stretch(memory, start, memory.size) { only_holes(memory, start, at) }
+
+    at += header.hole_span(memory, at)
+  }
+
   at
 }
 
@@ -39,19 +53,66 @@ pub fn first_fit(edit memory: [u8], first_hole: Size, size: Size) -> Room? {
   require memory.size <= header.max_memory
   require first_hole >= memory.size or header.is_hole(memory, first_hole)
 
-  claim if result is some(room) { room.end <= memory.size and room.fits(size) }
+  spec is_valid = only_blocks(old memory, 0, first_hole)
+  spec span = shortest_span(size)
 
+  claim if result is some(room) { room.end <= memory.size and room.fits(size) }
+  claim if is_valid and result is some(room) {
+    only_holes(memory, room.start, room.end) and is_free(old memory, room.start, room.end)
+  }
+
+  claim if is_valid {
+    every at in 0..(result?.start else memory.size) { not is_free(old memory, at, at + span) }
+  }
+
+  claim if is_valid {
+    only_blocks(memory, 0, first_hole) and same_blocks(old memory, memory)
+  }
+
+  proof if is_valid { layout.blocks_leave_no_gap(memory, 0, first_hole, span) }
   var start = first_hole
   while start < memory.size {
+    invariant if is_valid { is_stretch(memory, first_hole, start) }
+    invariant if is_valid {
+      only_blocks(memory, 0, first_hole) and same_blocks(old memory, memory)
+    }
+
+    invariant if is_valid {
+      every at in 0..start { not is_free(old memory, at, at + span) }
+    }
+
     decreases memory.size - start
 
     room = Room { start, end: skip_holes(memory, start) }
     if room.fits(size) { return room }
-    header.write_hole(edit memory, start, room.end - start)
+    merge_holes(edit memory, room)
     start = skip_blocks(memory, room.end, memory.size)
+    proof if is_valid {
+      layout.blocks_leave_no_gap(memory, room.end, start, span)
+      layout.same_blocks_leave_same_space(old memory, memory, span)
+    }
   }
 
   none
+}
+
+fn merge_holes(edit memory: [u8], room: Room) {
+  require room.start < room.end <= memory.size <= header.max_memory
+
+  spec is_valid = only_holes(old memory, room.start, room.end)
+
+  claim if is_valid {
+    is_stretch(memory, room.start, room.end) and same_blocks(old memory, memory)
+  }
+
+  claim if is_valid {
+    same_regions_outside(old memory, memory, room.start, room.end)
+  }
+
+  header.write_hole(edit memory, room.start, room.end - room.start)
+  proof if is_valid {
+    layout.rewriting_a_stretch(old memory, memory, room.start, room.end)
+  }
 }
 
 // Finds room for a block's new size in its own span and the holes beside it. The hole before it is
@@ -99,12 +160,16 @@ pub fn place_block(edit memory: [u8], room: Room, size: Size, kept: Size = 0) {
   }
 
   claim same_outside(old memory, memory, room.start, room.end)
+  claim if is_stretch(old memory, room.start, room.end) { fills_room(old memory, memory, room) }
   claim never panics
 
   end = room.start + header.span_for(size)
   header.write_block(edit memory, room.start, size)
   memory[end - size + kept..end].fill(0)
   if end < room.end { header.write_hole(edit memory, end, room.end - end) }
+  proof if is_stretch(old memory, room.start, room.end) {
+    layout.rewriting_a_stretch(old memory, memory, room.start, room.end)
+  }
 }
 
 // Gives a block a new size at the start of a room, which may overlap the block.
@@ -138,10 +203,9 @@ pub fn vacate(edit memory: [u8], block: Size) {
   claim has_hole_tag(memory, block) and end_of(memory, block) == end
   claim same_outside(old memory, memory, block, end)
   claim if is_tiled(old memory) and is_block(old memory, block) {
-    is_tiled(memory) and is_hole(memory, block) and every at in 0..memory.size {
-      at == block
-        or (same_block(old memory, memory, at) and is_hole(memory, at) == is_hole(old memory, at))
-    }
+    is_tiled(memory)
+      and is_hole(memory, block)
+      and same_regions_outside(old memory, memory, block, block + 1)
   }
 
   header.write_hole(edit memory, block, header.block_span(memory, block))
@@ -158,4 +222,12 @@ pub spec fn holds_block(memory: [u8], room: Room, size: Int) -> Bool {
     and size_at(memory, room.start) == size
     and end_of(memory, room.start) == end
     and (end == room.end or (has_hole_tag(memory, end) and end_of(memory, end) == room.end))
+}
+
+// Whether a change left memory tiled, with just one block in a room, and all else as it was.
+pub spec fn fills_room(before: [u8], after: [u8], room: Room) -> Bool {
+  is_tiled(after)
+    and is_block(after, room.start)
+    and (every at in room.start + 1..room.end { not is_block(after, at) })
+    and same_regions_outside(before, after, room.start, room.end)
 }

@@ -124,10 +124,64 @@ pub fn TinyHeap.free<capacity>(edit self, take block: Block) {
 // with zeros. The block uses the hole after it, then the one before it as well, and only then the
 // lowest hole that fits. If this fails, the block is as it was.
 pub fn TinyHeap.resize<capacity>(edit self, edit block: Block, size: Size) fails NoRoom {
+  spec was = old self
+  spec from = old block.offset
+  spec is_fair = was.owns(old block)
+
+  claim if is_fair { @owns(block) }
+
+  // It's refused only if the new size fits nowhere, even with the block's own bytes, and then no
+  // block changes.
+  claim if is_fair and fails {
+    every at in 0..capacity { not was.has_room_without(from, at, size) }
+  }
+
+  claim if is_fair and fails {
+    block.offset == from and every at in 0..capacity { @same_block(was, at) }
+  }
+
+  // Otherwise the block keeps its contents, leaves nothing behind, and harms no other.
+  claim if is_fair and succeeds {
+    format.is_resized(was.contents(from), @contents(block.offset), size)
+  }
+
+  claim if is_fair and succeeds { block.offset == from or not @has_block(from) }
+  claim if is_fair and succeeds { was.has_room_without(from, block.offset, size) }
+  claim if is_fair and succeeds {
+    every at in 0..capacity { at == from or at == block.offset or @same_block(was, at) }
+  }
+
+  // It stays where it is if it can. Failing that, it slides to the start of the free space before
+  // it, and failing that, it takes the lowest place that fits.
+  claim if is_fair and succeeds {
+    if was.has_room_without(from, from, size) {
+      block.offset == from
+    } else if any at in 0..from {
+      was.is_free(at, from) and was.has_room_without(from, at, size)
+    } {
+      was.is_free(block.offset, from) and not was.is_free(block.offset - 1, from)
+    } else {
+      was.has_room(block.offset, size)
+        and every at in 0..block.offset { not was.has_room(at, size) }
+    }
+  }
+
+  claim never panics except [header.wrong_heap]
+  claim before header.wrong_heap() { not is_fair }
+
   old_offset = block.offset
   adjacent = rooms.adjacent_fit(@memory, @search_start.value(), old_offset, size)
   room = adjacent else @search(size)
+  spec lowest = min(@search_start.value(), old_offset)
+  prove if is_fair {
+    lowest <= room.start and layout.is_stretch(@memory, room.start, room.end)
+  }
+
   rooms.move_block(edit @memory, old_offset, room, size)
+  prove if is_fair { layout.only_blocks(@memory, 0, lowest) }
+  prove if is_fair and adjacent is none {
+    layout.is_block(@memory, old_offset) and not (room.start <= old_offset < room.end)
+  }
 
   // An adjacent room includes the block's old span, so only a distant one leaves that to be freed.
   if adjacent is none { rooms.vacate(edit @memory, old_offset) }
@@ -161,6 +215,8 @@ fn TinyHeap.search<capacity>(edit self, size: Size) -> Room fails NoRoom {
     every at in 0..(if succeeds { result.start } else { capacity }) { not was.has_room(at, size) }
   }
 
+  claim before header.wrong_heap() { not was.is_valid() }
+
   first_hole = rooms.skip_blocks(@memory, @search_start.value(), capacity)
   if first_hole < capacity { @search_start = pack(u16(first_hole)) }
   rooms.first_fit(edit @memory, first_hole, size) else fail NoRoom { size }
@@ -190,9 +246,19 @@ pub spec fn TinyHeap.contents<capacity>(self, offset: Int) -> [u8] {
   format.contents(@memory, offset)
 }
 
+// Whether start..end is inside the heap, and overlaps no block.
+pub spec fn TinyHeap.is_free<capacity>(self, start: Int, end: Int) -> Bool {
+  layout.is_free(@memory, start, end)
+}
+
 // Whether a block of this size could start here, without overlapping another or the heap's end.
 pub spec fn TinyHeap.has_room<capacity>(self, offset: Int, size: Int) -> Bool {
-  layout.is_free(@memory, offset, offset + format.shortest_span(size))
+  @is_free(offset, offset + format.shortest_span(size))
+}
+
+// The same, if the block at `block` weren't there.
+pub spec fn TinyHeap.has_room_without<capacity>(self, block: Int, offset: Int, size: Int) -> Bool {
+  layout.is_free_without(@memory, block, offset, offset + format.shortest_span(size))
 }
 
 // Whether both heaps have a block here, with the same size and contents, or neither has one.

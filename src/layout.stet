@@ -56,6 +56,13 @@ pub spec fn is_free(memory: [u8], start: Int, end: Int) -> Bool {
   }
 }
 
+// Whether start..end would be free if this block weren't there.
+pub spec fn is_free_without(memory: [u8], block: Int, start: Int, end: Int) -> Bool {
+  0 <= start <= end <= memory.size and every at in 0..end {
+    if at != block and is_block(memory, at) { end_of(memory, at) <= start }
+  }
+}
+
 // Whether both memories have the same block here, or neither has one.
 pub spec fn same_block(before: [u8], after: [u8], at: Int) -> Bool {
   is_block(after, at) == is_block(before, at)

@@ -2,8 +2,8 @@
 import ./format { contents, end_of, has_hole_tag, is_resized, same_outside, shortest_span, size_at }
 import ./header
 import ./layout {
-  is_block, is_free, is_hole, is_stretch, is_tiled, only_blocks, only_holes, same_blocks,
-  same_regions_outside,
+  is_block, is_free, is_free_without, is_hole, is_stretch, is_tiled, only_blocks, only_holes,
+  same_blocks, same_regions_outside,
 }
 
 // A stretch of memory that a block may take. It starts and ends where a block or a hole does.
@@ -18,6 +18,7 @@ pub fn skip_blocks(memory: [u8], start: Size, end: Size) -> Size {
   claim start <= result <= memory.size
   claim result >= end or header.is_hole(memory, result)
   claim if is_stretch(memory, start, end) { result <= end and only_blocks(memory, start, result) }
+  claim before header.wrong_heap() { not is_stretch(memory, start, end) }
 
   var at = start
   while at < end and not header.is_hole(memory, at) {
@@ -36,6 +37,7 @@ pub fn skip_holes(memory: [u8], start: Size) -> Size {
   claim start <= result <= memory.size
   claim result == memory.size or not header.is_hole(memory, result)
   claim if is_stretch(memory, start, memory.size) { only_holes(memory, start, result) }
+  claim before header.wrong_heap() { not is_stretch(memory, start, memory.size) }
 
   var at = start
   while at < memory.size and header.is_hole(memory, at) {
@@ -68,6 +70,8 @@ pub fn first_fit(edit memory: [u8], first_hole: Size, size: Size) -> Room? {
   claim if is_valid {
     only_blocks(memory, 0, first_hole) and same_blocks(old memory, memory)
   }
+
+  claim before header.wrong_heap() { not is_valid }
 
   proof if is_valid { layout.blocks_leave_no_gap(memory, 0, first_hole, span) }
   var start = first_hole
@@ -118,7 +122,29 @@ fn merge_holes(edit memory: [u8], room: Room) {
 // Finds room for a block's new size in its own span and the holes beside it. The hole before it is
 // only taken if it's needed, since finding it takes a walk, and using it moves the contents.
 pub fn adjacent_fit(memory: [u8], search_start: Size, block: Size, size: Size) -> Room? {
+  spec is_valid = only_blocks(memory, 0, search_start) and is_block(memory, block)
+  spec span = shortest_span(size)
+
   claim if result is some(room) { room.end <= memory.size and room.fits(size) }
+  claim if is_valid and result is some(room) {
+    only_holes(memory, room.start, block) and only_holes(memory, end_of(memory, block), room.end)
+  }
+
+  claim if is_valid and result is some(room) {
+    if is_free_without(memory, block, block, block + span) {
+      room.start == block
+    } else {
+      not is_free(memory, room.start - 1, room.start)
+    }
+  }
+
+  claim if is_valid and result is none {
+    every at in block - span..=end_of(memory, block) {
+      not is_free_without(memory, block, at, at + span)
+    }
+  }
+
+  claim before header.wrong_heap() { not is_valid }
 
   end = skip_holes(memory, block + header.block_span(memory, block))
   in_place = Room { start: block, end }
@@ -133,13 +159,23 @@ pub fn adjacent_fit(memory: [u8], search_start: Size, block: Size, size: Size) -
 fn start_of_holes_before(memory: [u8], search_start: Size, block: Size) -> Size {
   require block <= memory.size
 
-  claim result <= block
+  spec is_valid = only_blocks(memory, 0, search_start) and is_block(memory, block)
 
+  claim result <= block
+  claim if is_valid {
+    only_holes(memory, result, block) and not is_free(memory, result - 1, result)
+  }
+
+  claim before header.wrong_heap() { not is_valid }
+
+  proof if is_valid { layout.blocks_leave_no_gap(memory, 0, search_start, 1) }
   var at = search_start
   while at < block {
+    invariant if is_valid { at == search_start or (at < block and is_block(memory, at)) }
     decreases block - at
 
     start = skip_blocks(memory, at, block)
+    proof if is_valid { layout.blocks_leave_no_gap(memory, at, start, 1) }
     at = skip_holes(memory, start)
     if at == block { return start }
   }
@@ -179,6 +215,7 @@ pub fn move_block(edit memory: [u8], block: Size, room: Room, size: Size) {
   claim holds_block(memory, room, size)
   claim is_resized(contents(old memory, block), contents(memory, room.start), size)
   claim same_outside(old memory, memory, room.start, room.end)
+  claim if is_stretch(old memory, room.start, room.end) { fills_room(old memory, memory, room) }
   claim never panics except [header.wrong_heap]
   claim before header.wrong_heap() {
     has_hole_tag(old memory, block) or end_of(old memory, block) > old memory.size
@@ -192,6 +229,9 @@ pub fn move_block(edit memory: [u8], block: Size, room: Room, size: Size) {
   // The contents go first, since the new header or the leftover hole's may land where they were.
   if source != target { memory.copy_items(source, target, kept) }
   place_block(edit memory, room, size, kept)
+  proof if is_stretch(old memory, room.start, room.end) {
+    layout.rewriting_a_stretch(old memory, memory, room.start, room.end)
+  }
 }
 
 // Turns a block into a hole of the same span.

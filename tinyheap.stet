@@ -199,7 +199,11 @@ pub fn TinyHeap.bytes<capacity>(self, block: Block) -> edit [u8] {
 }
 
 // A complete map of the heap, to loop over with `for`. It borrows the heap, and stores no regions.
-pub fn TinyHeap.audit<capacity>(self) -> Audit { audit.regions(@memory) }
+pub fn TinyHeap.audit<capacity>(self) -> Audit {
+  claim if @is_valid() { @continues_audit(result, 0) }
+
+  audit.regions(@memory)
+}
 
 // Adds up the audit.
 pub fn TinyHeap.usage<capacity>(self) -> Usage { audit.usage(@memory) }
@@ -264,4 +268,9 @@ pub spec fn TinyHeap.has_room_without<capacity>(self, block: Int, offset: Int, s
 // Whether both heaps have a block here, with the same size and contents, or neither has one.
 pub spec fn TinyHeap.same_block<capacity>(self, other: TinyHeap<capacity>, offset: Int) -> Bool {
   layout.same_block(other.memory, @memory, offset)
+}
+
+// Whether `rest` is what remains of this heap's audit, from this offset on.
+pub spec fn TinyHeap.continues_audit<capacity>(self, rest: Audit, offset: Int) -> Bool {
+  rest.is_at(@memory, offset)
 }

@@ -206,7 +206,23 @@ pub fn TinyHeap.audit<capacity>(self) -> Audit {
 }
 
 // Adds up the audit.
-pub fn TinyHeap.usage<capacity>(self) -> Usage { audit.usage(@memory) }
+pub fn TinyHeap.usage<capacity>(self) -> Usage {
+  claim result.content_bytes + result.header_bytes + result.free_bytes == capacity
+  claim if @is_valid() { audit.counts_blocks(result, @memory, capacity) }
+
+  // The sizes up to the largest allocation are just those that `allocate` would accept.
+  claim if @is_valid() {
+    every size: Size {
+      (result.largest_allocation is some(largest) and size <= largest)
+        == any at in 0..capacity { @has_room(at, size) }
+    }
+  }
+
+  claim never panics except [header.wrong_heap]
+  claim before header.wrong_heap() { not @is_valid() }
+
+  audit.usage(@memory)
+}
 
 fn TinyHeap.search<capacity>(edit self, size: Size) -> Room fails NoRoom {
   spec was = old self

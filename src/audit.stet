@@ -1,7 +1,7 @@
 // Reads a map of a heap straight from its headers, without changing or storing anything.
-import ./format { contents, end_of }
+import ./format { contents, end_of, header_end, shortest_span }
 import ./header
-import ./layout { is_block, is_free, is_stretch }
+import ./layout { is_block, is_free, is_stretch, is_tiled }
 import ./rooms
 
 // A block comes with the size of its contents.
@@ -82,8 +82,30 @@ pub data Usage {
 }
 
 pub fn usage(memory: [u8]) -> Usage {
+  claim result.content_bytes + result.header_bytes + result.free_bytes == memory.size
+  claim if is_tiled(memory) { counts_blocks(result, memory, memory.size) }
+  claim if is_tiled(memory) {
+    every size: Size {
+      (result.largest_allocation is some(largest) and size <= largest)
+        == any at in 0..memory.size { is_free(memory, at, at + shortest_span(size)) }
+    }
+  }
+
+  claim never panics except [header.wrong_heap]
+  claim before header.wrong_heap() { not is_tiled(memory) }
+
   var totals = Usage {}, longest_hole = 0
+  spec var longest_start = 0
   for region in regions(memory) {
+    invariant _rest.memory == memory and totals.largest_allocation is none
+    invariant totals.content_bytes + totals.header_bytes + totals.free_bytes == _rest.at
+    invariant if is_tiled(memory) { _rest.is_valid() and counts_blocks(totals, memory, _rest.at) }
+    invariant if is_tiled(memory) { is_free(memory, longest_start, longest_start + longest_hole) }
+    invariant if is_tiled(memory) {
+      every at in 0.._rest.at { not is_free(memory, at, at + longest_hole + 1) }
+    }
+
+    proof if is_tiled(memory) { region_adds_its_block(region, memory) }
     match region.kind {
       :block(size) => {
         totals.blocks += 1
@@ -92,6 +114,7 @@ pub fn usage(memory: [u8]) -> Usage {
       }
       :hole => {
         totals.free_bytes += region.span
+        spec longest_start = if region.span > longest_hole { region.offset } else { longest_start }
         longest_hole = max(longest_hole, region.span)
       }
     }
@@ -102,4 +125,31 @@ pub fn usage(memory: [u8]) -> Usage {
   }
 
   totals
+}
+
+// Whether the totals are those of the blocks that start before `end`.
+pub spec fn counts_blocks(totals: Usage, memory: [u8], end: Int) -> Bool {
+  blocks = blocks_before(memory, end)
+  totals.blocks == blocks.size
+    and totals.content_bytes == blocks.sum(at => contents(memory, at).size)
+    and totals.header_bytes == blocks.sum(at => header_end(memory, at) - at)
+}
+
+spec fn blocks_before(memory: [u8], end: Int) -> [Int] {
+  if end <= 0 { return [] }
+  earlier = blocks_before(memory, end - 1)
+  if is_block(memory, end - 1) { earlier + [end - 1] } else { earlier }
+}
+
+proof fn region_adds_its_block(region: Region, memory: [u8]) {
+  require describes(region, memory), region.span >= 1
+
+  spec earlier = blocks_before(memory, region.offset)
+
+  claim blocks_before(memory, region.offset + region.span)
+    == if region.kind is :hole { earlier } else { earlier + [region.offset] }
+
+  prove every end in region.offset + 1..=region.offset + region.span {
+    blocks_before(memory, end) == blocks_before(memory, region.offset + 1)
+  }
 }

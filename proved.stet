@@ -1,9 +1,10 @@
-// This file is only here for its proofs. A generic function's claim about allocating is only
-// checked where something calls it, so this makes every call that a user can.
+// This file is only here for its proofs. It has the rules that take several calls to state.
 import ./src/format { shortest_span }
 import ./src/header
-import ./tinyheap { NoRoom, Region, TinyHeap }
+import ./tinyheap { Block, NoRoom, Region, TinyHeap }
 
+// A generic function's claim about allocating is only checked where something calls it, so this
+// makes every call that a user can.
 pub fn use_every_call(size: Size, new_size: Size) -> Bool fails NoRoom {
   claim never allocates
   claim terminates
@@ -17,13 +18,114 @@ pub fn use_every_call(size: Size, new_size: Size) -> Bool fails NoRoom {
 
 // Generic code is proved for each capacity that it's used with. These are the smallest, the spec's
 // and the largest. What's in src/ isn't generic, so it's proved for all of them.
-pub fn choose_capacities() {
-  use_every_law<1>()
-  use_every_law<2048>()
-  use_every_law<65_536>()
+pub fn choose_capacities(calls: [Call], size: Size) {
+  _ = whole_life(TinyHeap<1>(), calls, size)
+  _ = whole_life(TinyHeap<2048>(), calls, size)
+  _ = whole_life(TinyHeap<65_536>(), calls, size)
 }
 
-fn use_every_law<capacity>() { _ = list_audit(TinyHeap<capacity>()) }
+// Something that a user can do. An `index` picks one of the handles that they hold.
+pub type Call =
+  | allocate(Size)
+  | free(Size)
+  | resize(Size, Size)
+  | write(Size, List<u8>)
+  | look_at(Size)
+  | audit
+
+// Makes any calls on an empty heap, frees everything, and returns whether `size` can be allocated.
+fn whole_life<capacity>(take heap: TinyHeap<capacity>, calls: [Call], size: Size) -> Bool {
+  proved require heap.is_valid() and heap.is_empty()
+
+  claim result == (shortest_span(size) <= capacity)
+  claim never panics except [header.wrong_heap]
+  claim before header.wrong_heap() { not (old heap).is_valid() }
+  claim terminates
+
+  var handles = List<Block>()
+  for done, call in calls {
+    invariant are_all_handles(handles, heap) and handles.size <= done
+
+    make_call(edit heap, edit handles, call) catch NoRoom { .. } {}
+  }
+
+  while not handles.is_empty() {
+    invariant are_all_handles(handles, heap)
+
+    free_one(edit heap, edit handles, 0)
+  }
+
+  prove heap.has_room(0, size) == (shortest_span(size) <= capacity)
+  _ = heap.allocate(size) catch NoRoom { .. } { return false }
+  true
+}
+
+fn make_call<capacity>(edit heap: TinyHeap<capacity>, edit handles: List<Block>, call: Call)
+    fails NoRoom {
+  proved require are_all_handles(handles, heap)
+
+  claim are_all_handles(handles, heap) and handles.size <= old handles.size + 1
+  claim before header.wrong_heap() { not are_all_handles(old handles, old heap) }
+
+  match call {
+    :allocate(size) => handles.push(heap.allocate(size))
+    :free(index) => if index < handles.size { free_one(edit heap, edit handles, index) }
+    :resize(index, size) => if index < handles.size { heap.resize(edit handles[index], size) }
+    :write(index, bytes) => if index < handles.size { overwrite(edit heap, handles[index], bytes) }
+    :look_at(index) => if index < handles.size { _ = read_contents(heap, handles[index]) }
+    :audit => _ = (list_audit(heap), heap.usage())
+  }
+}
+
+fn free_one<capacity>(edit heap: TinyHeap<capacity>, edit handles: List<Block>, index: Size) {
+  require index < handles.size
+  proved require are_all_handles(handles, heap)
+
+  claim are_all_handles(handles, heap)
+  claim handles.size == old handles.size - 1
+  claim before header.wrong_heap() { not are_all_handles(old handles, old heap) }
+
+  heap.free(handles.remove(index))
+}
+
+// Whether a heap is valid, and these handles and its blocks match one to one.
+spec fn are_all_handles<capacity>(handles: [Block], heap: TinyHeap<capacity>) -> Bool {
+  heap.is_valid()
+    and (every handle in handles { heap.owns(handle) })
+    and (every j in 0..handles.size {
+      every i in 0..j { handles[i].offset != handles[j].offset }
+    })
+    and every at in 0..capacity {
+      if heap.has_block(at) {
+        any handle in handles { handle.offset == at }
+      }
+    }
+}
+
+// `bytes` lends a place, so it can't have claims of its own.
+fn read_contents<capacity>(heap: TinyHeap<capacity>, block: Block) -> [u8] {
+  proved require heap.owns(block)
+
+  claim result == heap.contents(block.offset)
+  claim never panics
+
+  heap.bytes(block)
+}
+
+// Any change that a user makes through `bytes` comes to writing some bytes of the same length.
+fn overwrite<capacity>(edit heap: TinyHeap<capacity>, block: Block, bytes: [u8]) {
+  proved require heap.owns(block)
+
+  spec before = (old heap).contents(block.offset)
+
+  claim heap.owns(block)
+  claim heap.contents(block.offset) == if bytes.size == before.size { bytes } else { before }
+  claim every at in 0..capacity { at == block.offset or heap.same_block(old heap, at) }
+  claim never panics
+
+  if bytes.size == heap.bytes(block).size { heap.bytes(block).copy_from(bytes) }
+  proof tinyheap.writing_is_harmless(old heap, heap, block)
+}
 
 fn list_audit<capacity>(heap: TinyHeap<capacity>) -> List<Region> {
   proved require heap.is_valid()
@@ -37,7 +139,7 @@ fn list_audit<capacity>(heap: TinyHeap<capacity>) -> List<Region> {
   }
 
   claim never panics except [header.wrong_heap]
-  claim before header.wrong_heap() { false }
+  claim before header.wrong_heap() { not heap.is_valid() }
 
   var regions = List<Region>()
   for region in heap.audit() {

@@ -290,3 +290,27 @@ pub spec fn TinyHeap.same_block<capacity>(self, other: TinyHeap<capacity>, offse
 pub spec fn TinyHeap.continues_audit<capacity>(self, rest: Audit, offset: Int) -> Bool {
   rest.is_at(@memory, offset)
 }
+
+// A proof can cite this after a write through `bytes`.
+pub proof fn writing_is_harmless<capacity>(
+  before: TinyHeap<capacity>,
+  after: TinyHeap<capacity>,
+  block: Block,
+) {
+  require before.owns(block), after.only_differs_inside(before, block)
+
+  claim after.owns(block)
+  claim every at in 0..capacity { at == block.offset or after.same_block(before, at) }
+
+  layout.writing_contents(before.memory, after.memory, block.offset)
+}
+
+pub spec fn TinyHeap.only_differs_inside<capacity>(
+  self,
+  other: TinyHeap<capacity>,
+  block: Block,
+) -> Bool {
+  start = format.header_end(other.memory, block.offset)
+  end = format.end_of(other.memory, block.offset)
+  @search_start == other.search_start and format.same_outside(other.memory, @memory, start, end)
+}

@@ -2,7 +2,7 @@
 //
 // A block's contents can look like headers, so a byte only counts as one if a walk from the start
 // of memory lands on it.
-import ./format { contents, end_of, has_hole_tag, same_outside }
+import ./format { contents, end_of, has_hole_tag, header_end, same_outside }
 
 // Whether a walk over the headers that starts at `from` lands on `to`.
 spec fn leads_to(memory: [u8], from: Int, to: Int) -> Bool {
@@ -147,6 +147,17 @@ pub proof fn rewriting_a_stretch(before: [u8], after: [u8], start: Int, end: Int
   next_boundary(after, start)
   next_boundary(after, end_of(after, start))
   same_walk(before, after, end, before.size)
+}
+
+// Whatever is written in a block, even if it looks like a header, the layout stays the same.
+pub proof fn writing_contents(before: [u8], after: [u8], block: Int) {
+  require is_tiled(before), is_block(before, block)
+  require same_outside(before, after, header_end(before, block), end_of(before, block))
+
+  claim is_tiled(after) and is_block(after, block)
+  claim same_regions_outside(before, after, block, block + 1)
+
+  rewriting_a_stretch(before, after, block, end_of(before, block))
 }
 
 proof fn walk_goes_on(memory: [u8], from: Int, via: Int, to: Int) {

@@ -7,6 +7,7 @@ pub module
 
 must only panic explicitly
 
+import cost
 import ./src/audit
 import ./src/format
 import ./src/header
@@ -115,6 +116,7 @@ pub fn TinyHeap.free<capacity>(edit self, take block: Block) {
 
   claim never panics except [header.wrong_heap]
   claim before header.wrong_heap() { not is_fair }
+  claim cost.steps() <= 4
 
   rooms.vacate(edit @memory, block.offset)
   @search_start = pack(min(@search_start.value(), block.offset))
@@ -129,6 +131,9 @@ pub fn TinyHeap.resize<capacity>(edit self, edit block: Block, size: Size) fails
   spec is_fair = was.owns(old block)
 
   claim if is_fair { @owns(block) }
+
+  // Giving memory back always works, even in a full heap.
+  claim if is_fair and size <= was.contents(from).size { succeeds and block.offset == from }
 
   // It's refused only if the new size fits nowhere, even with the block's own bytes, and then no
   // block changes.
@@ -169,8 +174,13 @@ pub fn TinyHeap.resize<capacity>(edit self, edit block: Block, size: Size) fails
   claim never panics except [header.wrong_heap]
   claim before header.wrong_heap() { not is_fair }
 
+  proof if is_fair { layout.own_span_is_room(@memory, from, size) }
   old_offset = block.offset
   adjacent = rooms.adjacent_fit(@memory, @search_start.value(), old_offset, size)
+  proof if is_fair and adjacent is none {
+    layout.no_room_by_sliding(@memory, from, format.shortest_span(size))
+  }
+
   room = adjacent else @search(size)
   spec lowest = min(@search_start.value(), old_offset)
   prove if is_fair {

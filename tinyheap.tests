@@ -75,6 +75,15 @@ test "a search merges the holes that it passes" {
   expect heap.memory[..3] == [0xff, 1, 0]  // This is one hole of four bytes.
 }
 
+test "a search doesn't walk again over the blocks that are packed at the bottom" {
+  var heap = TinyHeap<2048>()
+  first = heap.allocate(299)
+  _ = heap.allocate(1)
+  expect heap.search_start.value() == 301
+  heap.free(first)
+  expect heap.search_start.value() == 0
+}
+
 test "freeing everything, in any order, restores the largest block" (seed: u64) {
   var heap = TinyHeap<2048>(), blocks = List<Block>(), rng = random.new(seed)
   for _ in 0..2048 { blocks.push(heap.allocate(0)) }

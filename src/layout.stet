@@ -2,7 +2,7 @@
 //
 // A block's contents can look like headers, so a byte only counts as one if a walk from the start
 // of memory lands on it.
-import ./format { contents, end_of, has_hole_tag, header_end, same_outside }
+import ./format { contents, end_of, has_hole_tag, header_end, same_outside, shortest_span }
 
 // Whether a walk over the headers that starts at `from` lands on `to`.
 spec fn leads_to(memory: [u8], from: Int, to: Int) -> Bool {
@@ -124,6 +124,29 @@ pub proof fn blocks_leave_no_gap(memory: [u8], start: Int, end: Int, span: Int) 
     next_boundary(memory, start)
     blocks_leave_no_gap(memory, end_of(memory, start), end, span)
   }
+}
+
+pub proof fn own_span_is_room(memory: [u8], block: Int, size: Int) {
+  require is_tiled(memory), is_block(memory, block), size >= 0
+
+  claim if size <= contents(memory, block).size {
+    is_free_without(memory, block, block, block + shortest_span(size))
+  }
+
+  format.each_size_has_one_form(memory, block)
+  next_boundary(memory, block)
+}
+
+// If a span fits nowhere that touches a block, it doesn't fit lower in the hole before it either.
+pub proof fn no_room_by_sliding(memory: [u8], block: Int, span: Int) {
+  require span >= 1
+  require every at in block - span..=block { not is_free_without(memory, block, at, at + span) }
+
+  claim every at in 0..block {
+    not (is_free(memory, at, block) and is_free_without(memory, block, at, at + span))
+  }
+
+  prove not is_free_without(memory, block, block - span, block)
 }
 
 // Every change to the layout writes one or two regions over a stretch. That leaves memory tiled,

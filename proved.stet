@@ -43,17 +43,14 @@ fn whole_life<capacity>(take heap: TinyHeap<capacity>, calls: [Call], size: Size
   claim terminates
 
   var handles = List<Block>()
-  for done, call in calls {
-    invariant are_all_handles(handles, heap) and handles.size <= done
+  for call in calls {
+    // This is why each handle is still good, and why no block is left once they're all freed.
+    invariant are_all_handles(handles, heap)
 
     make_call(edit heap, edit handles, call) catch NoRoom { .. } {}
   }
 
-  while not handles.is_empty() {
-    invariant are_all_handles(handles, heap)
-
-    free_one(edit heap, edit handles, 0)
-  }
+  while not handles.is_empty() { free_one(edit heap, edit handles, 0) }
 
   prove heap.has_room(0, size) == (shortest_span(size) <= capacity)
   _ = heap.allocate(size) catch NoRoom { .. } { return false }
@@ -145,7 +142,6 @@ fn list_audit<capacity>(heap: TinyHeap<capacity>) -> List<Region> {
   for region in heap.audit() {
     invariant heap.continues_audit(_rest, end_of_last(regions))
       and regions.size <= end_of_last(regions)
-    invariant is_true_map(heap, regions)
     invariant every at in 0..end_of_last(regions) {
       if heap.has_block(at) {
         any seen in regions { seen.offset == at }

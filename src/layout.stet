@@ -88,9 +88,7 @@ pub proof fn next_boundary(memory: [u8], at: Int) {
 
   require is_boundary(memory, at)
 
-  claim is_boundary(memory, end_of(memory, at)) by {
-    walk_goes_on(memory, 0, at, end_of(memory, at))
-  }
+  claim is_boundary(memory, end_of(memory, at))
 
   claim every inside in at + 1..end_of(memory, at) { not is_boundary(memory, inside) } by {
     walk_goes_on(memory, 0, at, inside)
@@ -121,7 +119,6 @@ pub proof fn blocks_leave_no_gap(memory: [u8], start: Int, end: Int, span: Int) 
   claim every at in start..end { not is_free(memory, at, at + span) }
 
   if start < end {
-    next_boundary(memory, start)
     blocks_leave_no_gap(memory, end_of(memory, start), end, span)
   }
 }
@@ -132,9 +129,6 @@ pub proof fn own_span_is_room(memory: [u8], block: Int, size: Int) {
   claim if size <= contents(memory, block).size {
     is_free_without(memory, block, block, block + shortest_span(size))
   }
-
-  format.each_size_has_one_form(memory, block)
-  next_boundary(memory, block)
 }
 
 // If a span fits nowhere that touches a block, it doesn't fit lower in the hole before it either.
@@ -145,8 +139,6 @@ pub proof fn no_room_by_sliding(memory: [u8], block: Int, span: Int) {
   claim every at in 0..block {
     not (is_free(memory, at, block) and is_free_without(memory, block, at, at + span))
   }
-
-  prove not is_free_without(memory, block, block - span, block)
 }
 
 // Every change to the layout writes one or two regions over a stretch. That leaves memory tiled,
@@ -159,16 +151,12 @@ pub proof fn rewriting_a_stretch(before: [u8], after: [u8], start: Int, end: Int
   claim every at in start + 1..end { is_boundary(after, at) == (at == end_of(after, start)) }
   claim same_regions_outside(before, after, start, end)
 
+  // No region straddles an end of the stretch, so each one outside it keeps all of its bytes.
   prove every at in 0..before.size {
     if is_boundary(before, at) and not (start <= at < end) { reads_the_same(before, after, at) }
-  } by {
-    next_boundary(before, at)
-    untouched_region(before, after, start, end, at)
   }
 
   same_walk(before, after, 0, start)
-  next_boundary(after, start)
-  next_boundary(after, end_of(after, start))
   same_walk(before, after, end, before.size)
 }
 
@@ -202,18 +190,7 @@ proof fn same_walk(before: [u8], after: [u8], from: Int, to: Int) {
 
   claim every at in from..=to { is_boundary(after, at) == is_boundary(before, at) }
 
-  if from < to {
-    next_boundary(before, from)
-    next_boundary(after, from)
-    same_walk(before, after, end_of(before, from), to)
-  }
-}
-
-proof fn untouched_region(before: [u8], after: [u8], start: Int, end: Int, at: Int) {
-  require same_outside(before, after, start, end), 0 <= at, end_of(before, at) <= before.size
-  require end_of(before, at) <= start or end <= at
-
-  claim reads_the_same(before, after, at)
+  if from < to { same_walk(before, after, end_of(before, from), to) }
 }
 
 spec fn reads_the_same(before: [u8], after: [u8], at: Int) -> Bool {

@@ -145,6 +145,14 @@ test "a long run in the largest heap" (seed: u64) {
   trial.fill_and_empty(65_533)
 }
 
+test "long runs in the two heaps that no block fills exactly" (seed: u64) {
+  var small = Trial<245>(), large = Trial<2_294>()
+  small.churn(seed)
+  small.fill_and_empty(243)
+  large.churn(seed)
+  large.fill_and_empty(2_291)
+}
+
 // The digits of `layout`, in base 3, say whether each byte starts a block (0), starts a hole (1) or
 // belongs to the region before it (2). No search has merged the holes yet.
 fn seven_bytes(layout: Int) -> Trial<7> {

@@ -16,7 +16,10 @@
 4. Each block has the shortest header that describes it.
 5. A resize uses the space on both sides of my block before it looks anywhere else.
 6. I'm refused only if there's no room, and a refusal leaves all my blocks as they were.
-7. The heap needs no memory from any other allocator, even for an audit.
+7. The heap needs no memory from any other allocator, even for an audit. It takes two bytes beyond
+   its capacity, and a handle takes two.
+8. No call panics or hangs, as long as I use each handle with its own heap.
+9. A double free or a use after free doesn't compile.
 
 ## Other rules
 - A resize to size 0 keeps the block, which then takes one byte. Only `free` gives it up.

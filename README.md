@@ -70,21 +70,50 @@ core, bench/main.stet measured about this for each call:
 
 ## What's proved
 
-- Each header that's written, for a block or a hole of any length, reads back the same. The format
-  has no shorter header for that block.
-- Laying out a block in a stretch of memory gives it exactly the size that was asked for, makes one
-  hole of all that's left, and changes no byte outside that stretch.
-- Moving a block to a stretch does the same, keeps the contents that still fit, and zeroes the rest,
-  even if the two overlap or the header changes length.
-- Turning a block into a hole gives back its whole span, and changes no byte outside it.
-- In a two-kilobyte heap, no call loops forever or uses another allocator, and that includes the audit.
+These hold after any run of calls, as long as each handle is used with its own heap.
+
+- **Blocks and holes cover the heap,** with no gap or overlap. Each block has exactly the size that
+  was asked for, and the shortest header for it.
+- **No call harms another block.** `bytes` gives exactly a block's contents, and whatever you write
+  there changes no other block, even if it looks like a header.
+- **`allocate` takes the lowest place that overlaps no block,** and fills it with zeros.
+- **`resize` keeps the contents that still fit,** and pads them with zeros. The block stays where it
+  is if it can, then slides to the start of the free space before it, and only then takes the lowest
+  place that fits. Shrinking always works.
+- **A call is refused only if there's no room,** which means that every place would overlap another
+  block or the heap's end. A refusal leaves every block and handle as it was.
+- **The audit is complete and true.** It lists every block, and shows each gap as one hole. `usage`
+  has the right totals, and `allocate` accepts just the sizes up to its `largest_allocation`.
+- **Freeing everything restores the largest block** that the capacity allows.
+- **No call panics or loops forever,** and `free` takes constant time.
+
+The claims are on each call in tinyheap.stet. proved.stet has those about `bytes`, the whole audit
+and runs of calls.
+
+### Where the proofs stop
+
+- **Capacity.** Stet proves generic code for one capacity at a time. The searches, moves and headers
+  in src/ are proved for all of them, and the calls that put those together are proved for 1, 2,048
+  and 65,536 bytes. If a claim of yours relies on them, your build proves them for your capacity.
+- **Other allocators.** That no call uses one, even for an audit, is checked for 2,048 bytes.
+- **Another heap's handle.** Once a heap is given one, don't rely on the list above. Every index and
+  sum is still proved to be in range, so no call reaches outside the heap's bytes.
+
+## What's checked at run time
+
+A handle has to point at what reads as a block's header, and each block or hole that's read has to
+end inside the heap. Otherwise the call panics with "a handle was used with a heap that it didn't
+come from". That's the one panic that `stet add` reports. It doesn't catch every such handle.
 
 ## What's only tested
 
-Choosing the stretch is only tested, and so are the rules about the whole heap: that blocks never
-overlap, a resize tries adjacent space first, a call is refused only when there's no room and then
-harms nothing, the audit is complete, and freeing everything restores the largest block. The tests in
-tests/ compare every block and hole with a plain model after each step. They try each allocation and
-resize in every layout of a seven-byte heap, and random runs in heaps of 24, 2,048 and 65,536 bytes.
+- A double free, a use after free, and copying, forging or changing a handle don't compile. Nor does
+  copying a heap, or keeping its contents or its audit across a change (test/misuse.sh).
+- A heap takes two bytes beyond its capacity, and a handle takes two (tests/footprint.tests).
+- A search merges the holes that it passes, and skips the blocks that are packed at the bottom. Only
+  speed depends on those (tinyheap.tests).
+- The calls at some other capacities. tests/against_model.tests compares every block and hole with a
+  plain model after each step. It tries each allocation and resize in every layout of a seven-byte
+  heap, and random runs in heaps of 24, 245, 2,048, 2,294 and 65,536 bytes.
 
-Any index that isn't proved is checked at run time, so no call reaches outside the heap's bytes.
+The timings above were measured by hand, and nothing checks them.

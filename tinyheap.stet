@@ -2,6 +2,10 @@
 //
 // A block of up to 243 bytes costs one byte more than its contents, and any other that fits in two
 // kilobytes costs two. Nothing is rounded or aligned.
+//
+// Each call's claims say what it does to a valid heap, in terms that are defined at the end. It
+// takes two of them to rule out a panic: `wrong_heap` is the only one, and a fair call never
+// reaches it.
 
 pub module
 

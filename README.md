@@ -85,7 +85,7 @@ These hold after any run of calls, as long as each handle is used with its own h
 - **The audit is complete and true.** It lists every block, and shows each gap as one hole. `usage`
   has the right totals, and `allocate` accepts just the sizes up to its `largest_allocation`.
 - **Freeing everything restores the largest block** that the capacity allows.
-- **No call panics or loops forever,** and `free` takes constant time.
+- **No call panics or loops forever.**
 
 The claims are on each call in tinyheap.stet. proved.stet has those about `bytes`, the whole audit
 and runs of calls.
@@ -116,4 +116,5 @@ come from". That's the one panic that `stet add` reports. It doesn't catch every
   plain model after each step. It tries each allocation and resize in every layout of a seven-byte
   heap, and random runs in heaps of 24, 245, 2,048, 2,294 and 65,536 bytes.
 
-The timings above were measured by hand, and nothing checks them.
+The timings above were measured by hand. Nothing checks them, or that `free` and `bytes` take
+constant time.

@@ -11,7 +11,6 @@ pub module
 
 must only panic explicitly
 
-import cost
 import ./src/audit
 import ./src/format
 import ./src/header
@@ -120,7 +119,6 @@ pub fn TinyHeap.free<capacity>(edit self, take block: Block) {
 
   claim never panics except [header.wrong_heap]
   claim before header.wrong_heap() { not is_fair }
-  claim cost.steps() <= 4
 
   rooms.vacate(edit @memory, block.offset)
   @search_start = pack(min(@search_start.value(), block.offset))

@@ -77,6 +77,8 @@ These hold after any run of calls, as long as each handle is used with its own h
 - **No call harms another block.** `bytes` gives exactly a block's contents, and whatever you write
   there changes no other block, even if it looks like a header.
 - **`allocate` takes the lowest place that overlaps no block,** and fills it with zeros.
+- **A search merges all the neighboring holes that it passes.** That's the search for the lowest
+  place, which `resize` only makes if the holes beside its block aren't enough.
 - **`resize` keeps the contents that still fit,** and pads them with zeros. The block stays where it
   is if it can, then slides to the start of the free space before it, and only then takes the lowest
   place that fits. Shrinking always works.
@@ -110,8 +112,8 @@ come from". That's the one panic that `stet add` reports. It doesn't catch every
 - A double free, a use after free, and copying, forging or changing a handle don't compile. Nor does
   copying a heap, or keeping its contents or its audit across a change (test/misuse.sh).
 - A heap takes two bytes beyond its capacity, and a handle takes two (tests/footprint.tests).
-- A search merges the holes that it passes, and skips the blocks that are packed at the bottom. Only
-  speed depends on those (tinyheap.tests).
+- A search skips the blocks that are packed at the bottom. Only speed depends on that
+  (tinyheap.tests).
 - The calls at some other capacities. tests/against_model.tests compares every block and hole with a
   plain model after each step. It tries each allocation and resize in every layout of a seven-byte
   heap, and random runs in heaps of 24, 245, 2,048, 2,294 and 65,536 bytes.

@@ -100,6 +100,11 @@ pub fn TinyHeap.allocate<capacity>(edit self, size: Size) -> Block fails NoRoom 
     every at in 0..capacity { at == result.offset or @same_block(was, at) }
   }
 
+  // The search merges all the neighboring holes that it passes.
+  claim if was.is_valid() {
+    layout.is_merged(@memory, if succeeds { result.offset } else { capacity })
+  }
+
   claim never panics except [header.wrong_heap]
   claim before header.wrong_heap() { not was.is_valid() }
 
@@ -245,6 +250,10 @@ fn TinyHeap.search<capacity>(edit self, size: Size) -> Room fails NoRoom {
   claim if was.is_valid() and succeeds { layout.is_free(was.memory, result.start, result.end) }
   claim if was.is_valid() {
     every at in 0..(if succeeds { result.start } else { capacity }) { not was.has_room(at, size) }
+  }
+
+  claim if was.is_valid() {
+    layout.is_merged(@memory, if succeeds { result.start } else { capacity })
   }
 
   claim before header.wrong_heap() { not was.is_valid() }

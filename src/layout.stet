@@ -48,6 +48,13 @@ pub spec fn only_holes(memory: [u8], start: Int, end: Int) -> Bool {
   is_stretch(memory, start, end) and every at in start..end { not is_block(memory, at) }
 }
 
+// Whether no hole that starts before `end` is followed directly by another.
+pub spec fn is_merged(memory: [u8], end: Int) -> Bool {
+  every at in 0..end {
+    not (is_hole(memory, at) and is_hole(memory, end_of(memory, at)))
+  }
+}
+
 // Whether start..end is inside memory and overlaps no block. This doesn't look at the holes, so a
 // byte that the allocator had lost track of would count as free.
 pub spec fn is_free(memory: [u8], start: Int, end: Int) -> Bool {

@@ -2,8 +2,8 @@
 import ./format { contents, end_of, has_hole_tag, is_resized, same_outside, shortest_span, size_at }
 import ./header
 import ./layout {
-  is_block, is_free, is_free_without, is_hole, is_stretch, is_tiled, only_blocks, only_holes,
-  same_blocks, same_regions_outside,
+  is_block, is_free, is_free_without, is_hole, is_merged, is_stretch, is_tiled, only_blocks,
+  only_holes, same_blocks, same_regions_outside,
 }
 
 // A stretch of memory that a block may take. It starts and ends where a block or a hole does.
@@ -71,6 +71,7 @@ pub fn first_fit(edit memory: [u8], first_hole: Size, size: Size) -> Room? {
     only_blocks(memory, 0, first_hole) and same_blocks(old memory, memory)
   }
 
+  claim if is_valid { is_merged(memory, result?.start else memory.size) }
   claim before header.wrong_heap() { not is_valid }
 
   proof if is_valid { layout.blocks_leave_no_gap(memory, 0, first_hole, span) }
@@ -85,6 +86,7 @@ pub fn first_fit(edit memory: [u8], first_hole: Size, size: Size) -> Room? {
       every at in 0..start { not is_free(old memory, at, at + span) }
     }
 
+    invariant if is_valid { is_merged(memory, start) }
     decreases memory.size - start
 
     room = Room { start, end: skip_holes(memory, start) }
@@ -105,6 +107,7 @@ fn merge_holes(edit memory: [u8], room: Room) {
 
   spec is_valid = only_holes(old memory, room.start, room.end)
 
+  claim has_hole_tag(memory, room.start) and end_of(memory, room.start) == room.end
   claim if is_valid {
     is_stretch(memory, room.start, room.end) and same_blocks(old memory, memory)
   }

@@ -87,6 +87,7 @@ These hold after any run of calls, as long as each handle is used with its own h
 - **The audit is complete and true.** It lists every block, and shows each gap as one hole. `usage`
   has the right totals, and `allocate` accepts just the sizes up to its `largest_allocation`.
 - **Freeing everything restores the largest block** that the capacity allows.
+- **No call uses another allocator,** even for an audit.
 - **No call panics or loops forever.**
 
 The claims are on each call in tinyheap.stet. proved.stet has those about `bytes`, the whole audit
@@ -97,7 +98,6 @@ and runs of calls.
 - **Capacity.** Stet proves generic code for one capacity at a time. The searches, moves and headers
   in src/ are proved for all of them, and the calls that put those together are proved for 1, 2,048
   and 65,536 bytes. If a claim of yours relies on them, your build proves them for your capacity.
-- **Other allocators.** That no call uses one, even for an audit, is checked for 2,048 bytes.
 - **Another heap's handle.** Once a heap is given one, don't rely on the list above. Every index and
   sum is still proved to be in range, so no call reaches outside the heap's bytes.
 

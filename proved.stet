@@ -3,25 +3,29 @@ import ./src/format { shortest_span }
 import ./src/header
 import ./tinyheap { Block, NoRoom, Region, TinyHeap }
 
+// Generic code is proved for each capacity that it's used with. These are the smallest, the spec's
+// and the largest. What's in src/ isn't generic, so it's proved for all of them.
+pub fn choose_capacities(calls: [Call], size: Size, new_size: Size) fails NoRoom {
+  _ = whole_life(TinyHeap<1>(), calls, size)
+  _ = whole_life(TinyHeap<2048>(), calls, size)
+  _ = whole_life(TinyHeap<65_536>(), calls, size)
+
+  _ = use_every_call<1>(size, new_size)
+  _ = use_every_call<2048>(size, new_size)
+  _ = use_every_call<65_536>(size, new_size)
+}
+
 // A generic function's claim about allocating is only checked where something calls it, so this
 // makes every call that a user can.
-pub fn use_every_call(size: Size, new_size: Size) -> Bool fails NoRoom {
+fn use_every_call<capacity>(size: Size, new_size: Size) -> Bool fails NoRoom {
   claim never allocates
   claim terminates
 
-  var heap = TinyHeap<2048>(), block = heap.allocate(size)
+  var heap = TinyHeap<capacity>(), block = heap.allocate(size)
   heap.bytes(block).fill(1)
   heap.resize(edit block, new_size)
   heap.free(block)
   heap.audit().any(region => region.span == heap.usage().free_bytes)
-}
-
-// Generic code is proved for each capacity that it's used with. These are the smallest, the spec's
-// and the largest. What's in src/ isn't generic, so it's proved for all of them.
-pub fn choose_capacities(calls: [Call], size: Size) {
-  _ = whole_life(TinyHeap<1>(), calls, size)
-  _ = whole_life(TinyHeap<2048>(), calls, size)
-  _ = whole_life(TinyHeap<65_536>(), calls, size)
 }
 
 // Something that a user can do. An `index` picks one of the handles that they hold.

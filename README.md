@@ -44,8 +44,16 @@ demo/main.stet shows a block growing into both of its neighbors:
 
 A `Block` is a two-byte handle that can't be copied, so freeing it twice or using it afterward doesn't
 compile. Keep handles in your own variables, such as a `[Block?; 8]`, since they can't be turned into
-bytes and back. Dropping one doesn't free its block. **Use a handle only with the heap that it came
-from.** Another heap may panic, or silently damage its own blocks.
+bytes and back. A `Block?` takes four bytes.
+
+The compiler doesn't catch these two mistakes:
+
+- **Use a handle only with the heap that it came from.** Another heap may panic, or silently read,
+  overwrite or free its own blocks. Starting over with `heap = TinyHeap<2048>()` makes another heap,
+  so drop all the old handles when you do that.
+- **Free a block before its handle is dropped,** or it stays allocated for as long as the heap lasts.
+  A `NoRoom` that you don't catch drops your function's handles too. So if the heap outlives the
+  function, catch the failure and free them.
 
 ## Headers
 
@@ -97,7 +105,8 @@ and runs of calls.
 
 - **Capacity.** Stet proves generic code for one capacity at a time. The searches, moves and headers
   in src/ are proved for all of them, and the calls that put those together are proved for 1, 2,048
-  and 65,536 bytes. If a claim of yours relies on them, your build proves them for your capacity.
+  and 65,536 bytes. If a claim of yours relies on a call, `stet prove` in your project proves what it
+  relies on for your capacity. `stet build` doesn't.
 - **Another heap's handle.** Once a heap is given one, don't rely on the list above. Every index and
   sum is still proved to be in range, so no call reaches outside the heap's bytes.
 
@@ -111,7 +120,8 @@ come from". That's the one panic that `stet add` reports. It doesn't catch every
 
 - A double free, a use after free, and copying, forging or changing a handle don't compile. Nor does
   copying a heap, or keeping its contents or its audit across a change (test/misuse.sh).
-- A heap takes two bytes beyond its capacity, and a handle takes two (tests/footprint.tests).
+- A heap takes two bytes beyond its capacity, a handle takes two, and an optional one four
+  (tests/footprint.tests).
 - A search skips the blocks that are packed at the bottom. Only speed depends on that
   (tinyheap.tests).
 - The calls at some other capacities. tests/against_model.tests compares every block and hole with a

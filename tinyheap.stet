@@ -46,7 +46,8 @@ fn pack(offset: u16) -> PackedOffset {
 fn PackedOffset.value(self) -> u16 { @bytes.load_le16(0) }
 
 // The handle of an allocated block. It can't be copied, so a block can't be freed twice or used
-// once it's freed. Nothing ties it to its heap, so use it only with the one that it came from.
+// once it's freed. Nothing ties it to its heap, so use it only with the one that it came from, and
+// not with a new one in the same variable. Dropping it doesn't free its block.
 pub unique type Block {
   // Where the block's header is, as the audit reports it. A resize may change this.
   pub readonly offset: u16,

@@ -27,3 +27,8 @@ test "a handle takes two bytes" {
   for _ in 0..sample_size { blocks.push(heap.allocate(0)) }
   expect bytes_each(blocks) == 2
 }
+
+test "an optional handle takes four bytes" {
+  slots: List<Block?> = List.filled_by(sample_size, _ => none)
+  expect bytes_each(slots) == 4
+}

@@ -82,6 +82,7 @@ pub fn first_fit(edit memory: [u8], first_hole: Size, size: Size) -> Room? {
       only_blocks(memory, 0, first_hole) and same_blocks(old memory, memory)
     }
 
+    // The block fits nowhere that the search has passed, so the first room that fits is the lowest.
     invariant if is_valid {
       every at in 0..start { not is_free(old memory, at, at + span) }
     }

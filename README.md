@@ -46,7 +46,7 @@ A `Block` is a two-byte handle that can't be copied, so freeing it twice or usin
 compile. Keep handles in your own variables, such as a `[Block?; 8]`, since they can't be turned into
 bytes and back. A `Block?` takes four bytes.
 
-The compiler doesn't catch these two mistakes:
+There are two rules that the compiler doesn't check:
 
 - **Use a handle only with the heap that it came from.** Another heap may panic, or silently read,
   overwrite or free its own blocks. Starting over with `heap = TinyHeap<2048>()` makes another heap,

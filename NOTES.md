@@ -1,23 +1,10 @@
 # Notes
 
 ## Open questions
-- **Should a heap recognize its own handles?** It doesn't now. If two heaps each have a block at the
-  same offset, one's handle silently reads, overwrites or frees the other's block. So does a handle
-  that's kept after `heap = TinyHeap<2048>()`. A `Block<capacity>` type would cost no memory, but
-  would only tell heaps of different sizes apart. Catching the rest takes an id in each heap and each
-  handle, which costs bytes, and which the user would have to supply.
-- **Should dropping a handle be a compile error?** Now it leaks the block, even when the drop comes
-  from an uncaught `NoRoom`. A function that allocates 100 bytes and is then refused 2,000 fills two
-  kilobytes in 20 tries. `must finish` on `Block` would stop that, but each call that can fail while
-  a handle is held would need a `catch`, even in README.md's example.
-- **How large can a heap be?** SPEC.md only names two kilobytes. The user picks any size from 1 to
-  65,536 bytes, which is as far as a two-byte handle reaches.
-- **What is the "maximum-sized block" when no block fills the heap exactly?** A header grows by a
-  byte at two sizes, so no block takes exactly 245 or 2,294 bytes. In a heap or a hole of that
-  length, the largest block keeps its shortest header, and the odd byte stays free as a hole.
+None.
 
 ## Rules that always hold
-These assume that I use each handle with the heap that it came from.
+These assume that I use each handle with the heap that it came from, and lend it only to that heap.
 
 1. My block's bytes never change unless I write them. A resize keeps all that still fit, even when
    the block moves or its header changes length.
@@ -26,17 +13,38 @@ These assume that I use each handle with the heap that it came from.
 3. Once I've freed everything, I can allocate the largest block again.
 4. Each block has the shortest header that describes it.
 5. A resize uses the space on both sides of my block before it looks anywhere else.
-6. I'm refused only if there's no room, and a refusal leaves all my blocks as they were.
-7. The heap needs no memory from any other allocator, even for an audit. It takes two bytes beyond
-   its capacity, and a handle takes two.
+6. I'm refused only if there's no room, and a refusal leaves every block and handle as it was.
+7. The heap needs no memory from any other allocator, even for an audit, and no scratch memory that
+   grows with the heap or a table. It takes two bytes beyond its capacity, and a handle takes two.
 8. No call panics or hangs.
 9. A double free or a use after free doesn't compile.
+10. A block whose handle I don't lend is pinned. It never moves or changes, unless it's the one that
+    I'm resizing.
+11. Each handle that I lend stays in its slot, and still leads to its own block, with the same size
+    and bytes.
+12. If I lend every block's handle, I'm refused only when the heap's free bytes add up to too few.
 
 ## Other rules
+- A heap has 1 to 65,536 bytes, which is as far as a two-byte handle reaches.
+- No block takes exactly 245 or 2,294 bytes. In a heap or a hole of that length, the largest block
+  keeps its shortest header, and the odd byte stays a hole.
+- A heap needn't recognize its own handles, lent ones included, since that would cost bytes.
+- Dropping a handle is legal, since some blocks are kept for good. Its block is then pinned.
 - A resize to size 0 keeps the block, which then takes one byte. Only `free` gives it up.
 - A block that slides left goes to the very start of the hole before it, so what's left is one hole.
 - A block that shrinks keeps its offset.
-- No call moves another block to make room. "No room" means that no one stretch is long enough, even
-  if the free bytes add up to more.
+- `allocate` and `resize` move no other block. For them, "no room" means that no one stretch is long
+  enough, even if the free bytes add up to more.
+- Pinned blocks and the heap's ends divide it into bays. Packing a bay sets its blocks end to end
+  from its start, in their present order, and leaves its free bytes as one hole at its end.
+- A pack does that to every bay, can't fail, and answers how many blocks changed offset.
+- An allocation that makes room does what `allocate` would, if that would succeed. Otherwise it packs
+  just the lowest bay with enough free bytes, and puts the block right after that bay's blocks.
+- A resize that makes room counts its block as lent, and does the first of these that works:
+  1. what `resize` would;
+  2. packing the block's own bay, with the block at its new size, so that later blocks may move up;
+  3. packing the lowest other bay with enough free bytes, and moving the block to right after that
+     bay's blocks.
+- For those two calls, "no room" means that no one bay will do.
 - The audit shows neighboring holes as one, whether or not a search has merged them yet.
 - Contents aren't aligned.

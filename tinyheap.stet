@@ -13,11 +13,13 @@ must only panic explicitly
 
 import ./src/audit
 import ./src/format
+import ./src/handles
 import ./src/header
 import ./src/layout
 import ./src/rooms { Room }
 
 pub type Audit = audit.Audit
+pub type Block = handles.Block
 pub type Region = audit.Region
 pub type RegionKind = audit.RegionKind
 pub type Usage = audit.Usage
@@ -31,27 +33,19 @@ pub unique type TinyHeap<capacity> {
 
   // A block or a hole starts here, and there are no holes before it. This saves each search a walk
   // over the blocks that are packed at the bottom.
-  search_start: PackedOffset = pack(0),
+  search_start: UnalignedOffset = unaligned(0),
 } where search_start.value() < capacity <= max_capacity
 
 // A u16 has to be aligned, which would cost a heap of an odd capacity a byte of padding.
-type PackedOffset { bytes: [u8; 2] }
+type UnalignedOffset { bytes: [u8; 2] }
 
-fn pack(offset: u16) -> PackedOffset {
+fn unaligned(offset: u16) -> UnalignedOffset {
   claim result.value() == offset
 
-  PackedOffset { bytes: offset.le_bytes() }
+  UnalignedOffset { bytes: offset.le_bytes() }
 }
 
-fn PackedOffset.value(self) -> u16 { @bytes.load_le16(0) }
-
-// The handle of an allocated block. It can't be copied, so a block can't be freed twice or used
-// once it's freed. Nothing ties it to its heap, so use it only with the one that it came from, and
-// not with a new one in the same variable. Dropping it doesn't free its block.
-pub unique type Block {
-  // Where the block's header is, as the audit reports it. A resize may change this.
-  pub readonly offset: u16,
-}
+fn UnalignedOffset.value(self) -> u16 { @bytes.load_le16(0) }
 
 // No stretch of free space could hold a block of this size.
 pub data NoRoom { size: Size }
@@ -111,7 +105,7 @@ pub fn TinyHeap.allocate<capacity>(edit self, size: Size) -> Block fails NoRoom 
 
   room = @search(size)
   rooms.place_block(edit @memory, room, size)
-  Block { offset: u16(room.start) }
+  handles.to(u16(room.start))
 }
 
 // Turns a block into a hole, in constant time. A later search merges it with its neighbors.
@@ -127,7 +121,7 @@ pub fn TinyHeap.free<capacity>(edit self, take block: Block) {
   claim before header.wrong_heap() { not is_fair }
 
   rooms.vacate(edit @memory, block.offset)
-  @search_start = pack(min(@search_start.value(), block.offset))
+  @search_start = unaligned(min(@search_start.value(), block.offset))
 }
 
 // Changes a block's size, and updates its handle if it moves. The contents are cut short or padded
@@ -205,8 +199,8 @@ pub fn TinyHeap.resize<capacity>(edit self, edit block: Block, size: Size) fails
   if adjacent is none { rooms.vacate(edit @memory, old_offset) }
 
   // Even growing in place needs this, since the block may now cover the old `search_start`.
-  @search_start = pack(min(@search_start.value(), old_offset))
-  block.offset = u16(room.start)
+  @search_start = unaligned(min(@search_start.value(), old_offset))
+  block = handles.to(u16(room.start))
 }
 
 // A block's contents, which can be changed in place if the heap can be.
@@ -260,7 +254,7 @@ fn TinyHeap.search<capacity>(edit self, size: Size) -> Room fails NoRoom {
   claim before header.wrong_heap() { not was.is_valid() }
 
   first_hole = rooms.skip_blocks(@memory, @search_start.value(), capacity)
-  if first_hole < capacity { @search_start = pack(u16(first_hole)) }
+  if first_hole < capacity { @search_start = unaligned(u16(first_hole)) }
   rooms.first_fit(edit @memory, first_hole, size) else fail NoRoom { size }
 }
 

@@ -1,0 +1,12 @@
+// Handles, which only this package can make.
+
+// The handle of an allocated block. It can't be copied, so a block can't be freed twice or used
+// once it's freed. Nothing ties it to its heap, so use it only with the one that it came from, and
+// not with a new one in the same variable. Dropping it doesn't free its block.
+pub unique type Block {
+  // Where the block's header is, as the audit reports it. A resize may change this.
+  pub readonly offset: u16,
+}
+
+// This isn't a method, since importers could call one.
+pub fn to(offset: u16) -> Block { Block { offset } }

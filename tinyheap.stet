@@ -12,6 +12,7 @@ pub module
 must only panic explicitly
 
 import ./src/audit
+import ./src/bays
 import ./src/format
 import ./src/handles
 import ./src/header
@@ -203,6 +204,23 @@ pub fn TinyHeap.resize<capacity>(edit self, edit block: Block, size: Size) fails
   block = handles.to(u16(room.start))
 }
 
+// Moves the lent blocks down over the holes before them, keeping their order, and returns how many
+// moved. Each handle is updated in its own slot. A block that isn't lent is pinned, and the free
+// bytes between two of those end up as one hole.
+pub fn TinyHeap.pack<capacity>(edit self, edit lent: [Block?]) -> Size {
+  moved = bays.pack(edit @memory, edit lent, 0, capacity)
+  @reset_search_start()
+  moved
+}
+
+// Packs with just this handle lent, and returns 1 if its block moved, or else 0.
+pub fn TinyHeap.pack_one<capacity>(edit self, edit block: Block) -> Size {
+  var lent: [Block?; 1] = [handles.to(block.offset)]
+  moved = @pack(edit lent)
+  if lent[0] is some(packed) { block = handles.to(packed.offset) }
+  moved
+}
+
 // A block's contents, which can be changed in place if the heap can be.
 pub fn TinyHeap.bytes<capacity>(self, block: Block) -> edit [u8] {
   size = header.block_size(@memory, block.offset)
@@ -256,6 +274,11 @@ fn TinyHeap.search<capacity>(edit self, size: Size) -> Room fails NoRoom {
   first_hole = rooms.skip_blocks(@memory, @search_start.value(), capacity)
   if first_hole < capacity { @search_start = unaligned(u16(first_hole)) }
   rooms.first_fit(edit @memory, first_hole, size) else fail NoRoom { size }
+}
+
+// Packing fills the holes at the bottom, so this spares later searches a walk over those blocks.
+fn TinyHeap.reset_search_start<capacity>(edit self) {
+  @search_start = unaligned(u16(rooms.best_search_start(@memory)))
 }
 
 // The claims above are written in terms of these definitions, which are never compiled.

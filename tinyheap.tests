@@ -84,6 +84,29 @@ test "a search doesn't walk again over the blocks that are packed at the bottom"
   expect heap.search_start.value() == 0
 }
 
+test "a search doesn't walk over the blocks that a pack has moved to the bottom" {
+  var heap = TinyHeap<2048>(), first = heap.allocate(1), second = heap.allocate(299)
+  heap.free(first)
+  expect heap.pack_one(edit second) == 1 and heap.search_start.value() == 301
+
+  _ = heap.allocate(1_742)
+  _ = heap.allocate(2)
+  expect heap.pack_one(edit second) == 0 and heap.search_start.value() == 2045
+}
+
+test "a pack merges the holes in each bay, even where nothing moves" {
+  var heap = TinyHeap<8>(), blocks = List.filled_by(8, _ => heap.allocate(0))
+  for block in take blocks {
+    if block.offset != 3 { heap.free(block) }
+  }
+
+  var lent: [Block?; 0] = []
+  expect heap.pack(edit lent) == 0
+
+  // These are holes of three and four bytes.
+  expect heap.memory[..7] == [0xff, 0, 0, 0, 0xff, 1, 0]
+}
+
 test "freeing everything, in any order, restores the largest block" (seed: u64) {
   var heap = TinyHeap<2048>(), blocks = List<Block>(), rng = random.new(seed)
   for _ in 0..2048 { blocks.push(heap.allocate(0)) }

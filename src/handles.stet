@@ -1,12 +1,18 @@
-// Handles, which only this package can make.
+// Handles, which only this package can make, and the tables in which a user lends them.
 
 // The handle of an allocated block. It can't be copied, so a block can't be freed twice or used
 // once it's freed. Nothing ties it to its heap, so use it only with the one that it came from, and
 // not with a new one in the same variable. Dropping it doesn't free its block.
 pub unique type Block {
-  // Where the block's header is, as the audit reports it. A resize may change this.
+  // Where the block's header is, as the audit reports it. Resizing or lending may change this.
   pub readonly offset: u16,
 }
 
 // This isn't a method, since importers could call one.
 pub fn to(offset: u16) -> Block { Block { offset } }
+
+// Finds the slot whose handle leads to this offset. A table is in any order, and there's no memory
+// to index it in, so this may read all of it.
+pub fn find(lent: [Block?], offset: Size) -> Size? {
+  lent.find_where(slot => slot is some(block) and block.offset == offset)
+}

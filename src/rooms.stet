@@ -30,6 +30,20 @@ pub fn skip_blocks(memory: [u8], start: Size, end: Size) -> Size {
   at
 }
 
+// Returns where the first hole is, or where the last block is if there's none.
+pub fn best_search_start(memory: [u8]) -> Size {
+  require memory.size >= 1
+
+  claim result < memory.size
+
+  var at = 0
+  while not header.is_hole(memory, at) and at + header.block_span(memory, at) < memory.size {
+    at += header.block_span(memory, at)
+  }
+
+  at
+}
+
 // Returns where the first block from `start` on is, or the end of memory if there's none.
 pub fn skip_holes(memory: [u8], start: Size) -> Size {
   require start <= memory.size
@@ -103,7 +117,7 @@ pub fn first_fit(edit memory: [u8], first_hole: Size, size: Size) -> Room? {
   none
 }
 
-fn merge_holes(edit memory: [u8], room: Room) {
+pub fn merge_holes(edit memory: [u8], room: Room) {
   require room.start < room.end <= memory.size <= header.max_memory
 
   spec is_valid = only_holes(old memory, room.start, room.end)
@@ -236,6 +250,14 @@ pub fn move_block(edit memory: [u8], block: Size, room: Room, size: Size) {
   proof if is_stretch(old memory, room.start, room.end) {
     layout.rewriting_a_stretch(old memory, memory, room.start, room.end)
   }
+}
+
+// Moves a block down to the start of the free space before it, which becomes one hole after it.
+pub fn slide_down(edit memory: [u8], block: Size, to: Size) {
+  require to < block, memory.size <= header.max_memory
+
+  size = header.block_size(memory, block)
+  move_block(edit memory, block, Room { start: to, end: block + header.span_for(size) }, size)
 }
 
 // Turns a block into a hole of the same span.

@@ -3,8 +3,11 @@ import random
 import tinyheap { Block, TinyHeap }
 import ./model { Model }
 
-// `free` and `resize` pick a live block by its index, counting round and round.
-type Step = allocate(Size) | free(Size) | resize(Size, Size)
+// A step picks a live block by its index, counting round and round.
+type Step = allocate(Size) | free(Size) | resize(Size, Size) | pack(Pins) | pack_one(Size)
+
+// Each bit that's set pins the block with that index, counting round and round. The rest are lent.
+type Pins = u64
 
 type Trial<capacity> {
   heap: TinyHeap<capacity>,
@@ -22,6 +25,8 @@ fn Trial.take_step<capacity>(edit self, step: Step) {
     :allocate(size) => @allocate(size)
     :free(pick) => if not @blocks.is_empty() { @free(pick % @blocks.size) }
     :resize(pick, size) => if not @blocks.is_empty() { @resize(pick % @blocks.size, size) }
+    :pack(pins) => @pack(pins)
+    :pack_one(pick) => if not @blocks.is_empty() { @pack_one(pick % @blocks.size) }
   }
 
   @compare()
@@ -48,6 +53,47 @@ fn Trial.resize<capacity>(edit self, index: Size, size: Size) {
   } else {
     expect @heap.resize(edit @blocks[index], size) fails tinyheap.NoRoom { .. }
   }
+}
+
+fn Trial.pack<capacity>(edit self, pins: Pins) {
+  lent = @unpinned(pins)
+  var loan = @lend(lent)
+  expect @heap.pack(edit loan.slots) == @plain.pack(lent)
+  @take_back(loan)
+}
+
+fn Trial.pack_one<capacity>(edit self, index: Size) {
+  expect @heap.pack_one(edit @blocks[index]) == @plain.pack([index])
+}
+
+fn Trial.unpinned<capacity>(self, pins: Pins) -> List<Int> {
+  List.filled_by(@blocks.size, index => index).filter(index => ((pins >> (index % 64)) & 1) == 0)
+}
+
+// A trial's handles during a call. `slots` is the table, and `indexes` says where in `kept` each of
+// its handles came from.
+type Loan { kept: List<Block?>, slots: List<Block?>, indexes: List<Int?> }
+
+// Puts these blocks' handles in a table, in a random order, with up to two empty slots.
+fn Trial.lend<capacity>(edit self, lent: [Int]) -> Loan {
+  var loan = Loan { kept: [], slots: [], indexes: List.filled(@rng.below(3), none) }
+  while not @blocks.is_empty() { loan.kept.push(@blocks.remove(0)) }
+  for index in lent { loan.indexes.push(index) }
+  @rng.shuffle(edit loan.indexes)
+  for entry in loan.indexes {
+    loan.slots.push(if entry is some(index) { loan.kept[index].take() } else { none })
+  }
+
+  loan
+}
+
+fn Trial.take_back<capacity>(edit self, take loan: Loan) {
+  var Loan { kept, slots, indexes } = take loan
+  for slot, entry in indexes {
+    if entry is some(index) { kept[index] = slots[slot].take() } else { expect slots[slot] is none }
+  }
+
+  for handle in take kept { @blocks.push(handle else panic("a handle was lost")) }
 }
 
 // Checks a block's contents, and then overwrites all of them.
@@ -88,7 +134,7 @@ fn Trial.fill_and_empty<capacity>(edit self, largest_size: Size) {
 }
 
 type SmallSize = Int where 0 <= it <= 24
-type SmallStep = allocate(SmallSize) | free(u8) | resize(u8, SmallSize)
+type SmallStep = allocate(SmallSize) | free(u8) | resize(u8, SmallSize) | pack(Pins) | pack_one(u8)
 
 test "generated steps in a crowded heap" (steps: List<SmallStep>) {
   var trial = Trial<24>()
@@ -97,6 +143,8 @@ test "generated steps in a crowded heap" (steps: List<SmallStep>) {
       :allocate(size) => :allocate(size)
       :free(pick) => :free(pick)
       :resize(pick, size) => :resize(pick, size)
+      :pack(pins) => :pack(pins)
+      :pack_one(pick) => :pack_one(pick)
     })
   }
 
@@ -153,6 +201,53 @@ test "long runs in the two heaps that no block fills exactly" (seed: u64) {
   large.fill_and_empty(2_291)
 }
 
+// Pins no block, or about one in eight, or about half.
+fn random_pins(edit rng: random.Rng) -> Pins {
+  odds = [0, 1, 4][rng.below(3)]
+  var pins: Pins = 0
+  for bit in 0..64 {
+    if rng.below(8) < odds { pins |= u64(1) << bit }
+  }
+
+  pins
+}
+
+fn Trial.churn_and_lend<capacity>(edit self, seed: u64) {
+  var rng = random.new(seed)
+  for _ in 0..400 {
+    size = random_size(edit rng, capacity)
+    pick = rng.below(1_000)
+    pins = random_pins(edit rng)
+    @take_step(match rng.below(16) {
+      0..=3 => :free(pick)
+      4 => :pack(pins)
+      5 => :pack_one(pick)
+      6..=10 => :allocate(size)
+      else => :resize(pick, size)
+    })
+  }
+}
+
+test "a long run that lends handles, in two kilobytes" (seed: u64) {
+  var trial = Trial<2048>()
+  trial.churn_and_lend(seed)
+  trial.fill_and_empty(2046)
+}
+
+test "a long run that lends handles, in the largest heap" (seed: u64) {
+  var trial = Trial<65_536>()
+  trial.churn_and_lend(seed)
+  trial.fill_and_empty(65_533)
+}
+
+test "long runs that lend handles, in the two heaps that no block fills exactly" (seed: u64) {
+  var small = Trial<245>(), large = Trial<2_294>()
+  small.churn_and_lend(seed)
+  small.fill_and_empty(243)
+  large.churn_and_lend(seed)
+  large.fill_and_empty(2_291)
+}
+
 // The digits of `layout`, in base 3, say whether each byte starts a block (0), starts a hole (1) or
 // belongs to the region before it (2). No search has merged the holes yet.
 fn seven_bytes(layout: Int) -> Trial<7> {
@@ -178,6 +273,17 @@ test "every allocation and resize, in every layout of seven bytes" {
         trial.take_step(step)
         trial.fill_and_empty(6)
       }
+    }
+  }
+}
+
+test "every call that's lent a table, with any blocks pinned, in every layout of seven bytes" {
+  for layout in 0..2 * 3.pow(6) {
+    block_count = seven_bytes(layout).blocks.size
+    for pins in 0..u64(1) << block_count {
+      var trial = seven_bytes(layout)
+      trial.take_step(:pack(pins))
+      trial.fill_and_empty(6)
     }
   }
 }

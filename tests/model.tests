@@ -63,3 +63,40 @@ fn Model.offset_after_resize(self, block: ModelBlock, size: Size) -> Int? {
   if span(size) <= before + own + after { return block.offset - before }
   @lowest_fit(size)
 }
+
+// A bay, with the indexes of its blocks from the lowest up.
+type Bay { start: Int, end: Int, members: List<Int> = [] }
+
+// `lent` has the indexes of the blocks that may move.
+fn Model.bays(self, lent: [Int]) -> List<Bay> {
+  var bays = List<Bay>(), bay = Bay { start: 0, end: @capacity }
+  for index in List.filled_by(@blocks.size, i => i).sorted_by(i => @blocks[i].offset) {
+    block = @blocks[index]
+    if lent.has(index) {
+      bay.members.push(index)
+    } else {
+      bays.push(Bay { ..bay, end: block.offset })
+      bay = Bay { start: block.offset + span(block.contents.size), end: @capacity }
+    }
+  }
+
+  bays + [bay]
+}
+
+// Returns where the bay's blocks end.
+fn Model.pack_bay(edit self, bay: Bay) -> Int {
+  var at = bay.start
+  for index in bay.members {
+    @blocks[index].offset = at
+    at += span(@blocks[index].contents.size)
+  }
+
+  at
+}
+
+// Returns how many blocks changed offset.
+pub fn Model.pack(edit self, lent: [Int]) -> Int {
+  before = @blocks.map(block => block.offset)
+  for bay in @bays(lent) { _ = @pack_bay(bay) }
+  lent.count(index => @blocks[index].offset != before[index])
+}

@@ -1,0 +1,86 @@
+// Examples of the calls that are lent a table of handles.
+import tinyheap { Block, TinyHeap }
+
+// Each block's name, where it starts out, and its slot. A block holds four bytes that follow from
+// its name. P's slot isn't lent unless a test says so.
+table Name | start: Int | slot: Size {
+  a        | 5          | 2
+  b        | 15         | 4
+  p        | 20         | 6
+  c        | 30         | 5
+  d        | 40         | 3
+  e        | 50         | 0
+}
+
+fn Name.contents(self) -> List<u8> { List.filled_by(4, i => u8(0xf0 + 2 * Int(self) + i)) }
+
+// P is pinned between a bay with 10 free bytes and a bay with 20.
+type Board { heap: TinyHeap<60>, slots: List<Block?> }
+
+const without_p = 6
+
+fn Board.new() -> Board {
+  var heap = TinyHeap<60>(), slots: List<Block?> = List.filled_by(7, _ => none)
+  blocks = List.filled_by(12, _ => heap.allocate(4))
+  for block in take blocks {
+    if Name.all.first_where(name => name.start == block.offset) is some(name) {
+      heap.bytes(block).copy_from(name.contents())
+      slots[name.slot] = block
+    } else {
+      heap.free(block)
+    }
+  }
+
+  Board { heap, slots }
+}
+
+fn Board.take_out(edit self, name: Name) -> Block {
+  @slots[name.slot].take() else panic("the slot is empty")
+}
+
+// Checks that every block has kept its contents, and returns the offsets of A, B, P, C, D and E.
+fn Board.offsets(self) -> List<Int> {
+  expect @slots[1] is none
+  Name.all.map(name => {
+    some(block) = @slots[name.slot] else panic("the slot is empty")
+    expect @heap.bytes(block) == name.contents()
+    Int(block.offset)
+  })
+}
+
+// The offset and the span of each hole.
+fn Board.holes(self) -> List<(Int, Int)> {
+  @heap.audit().filter(region => region.kind is :hole).map(hole => (hole.offset, hole.span))
+}
+
+test "a pack sets each bay's blocks end to end" {
+  var board = Board()
+  expect board.heap.pack(edit board.slots[..without_p]) == 5
+  expect board.offsets() == [0, 5, 20, 25, 30, 35]
+  expect board.holes() == [(10, 10), (40, 20)]
+
+  expect board.heap.pack(edit board.slots[..without_p]) == 0
+  expect board.heap.allocate(9).offset == 10
+  expect board.offsets() == [0, 5, 20, 25, 30, 35]
+}
+
+test "a table of empty slots moves nothing" {
+  var board = Board(), empty: [Block?; 3] = [none, none, none]
+  expect board.heap.pack(edit empty) == 0
+  expect board.offsets() == [5, 15, 20, 30, 40, 50]
+}
+
+test "a single handle can be packed" {
+  var board = Board(), block = board.take_out(:d)
+  expect board.heap.pack_one(edit block) == 1
+  expect board.heap.pack_one(edit block) == 0
+  board.slots[Name.d.slot] = block
+  expect board.offsets() == [5, 15, 20, 30, 35, 50]
+}
+
+test "a block whose handle was dropped is pinned" {
+  var board = Board()
+  _ = board.take_out(:p)
+  expect board.heap.pack(edit board.slots) == 5
+  expect board.holes() == [(10, 10), (40, 20)]
+}

@@ -205,8 +205,8 @@ pub fn TinyHeap.resize<capacity>(edit self, edit block: Block, size: Size) fails
 }
 
 // Moves the lent blocks down over the holes before them, keeping their order, and returns how many
-// moved. Each handle is updated in its own slot. A block that isn't lent is pinned, and the free
-// bytes between two of those end up as one hole.
+// moved. Each handle is updated in its own slot. Every other block is pinned, and those divide the
+// heap into bays. Each bay's free bytes end up as one hole at its end.
 pub fn TinyHeap.pack<capacity>(edit self, edit lent: [Block?]) -> Size {
   moved = bays.pack(edit @memory, edit lent, 0, capacity)
   @reset_search_start()
@@ -219,6 +219,19 @@ pub fn TinyHeap.pack_one<capacity>(edit self, edit block: Block) -> Size {
   moved = @pack(edit lent)
   if lent[0] is some(packed) { block = handles.to(packed.offset) }
   moved
+}
+
+// Does just what `allocate` would, if that would succeed. Otherwise it packs the lowest bay that
+// has enough free bytes, and puts the block after that bay's blocks. If this fails, nothing has
+// moved.
+pub fn TinyHeap.allocate_making_room<capacity>(edit self, size: Size, edit lent: [Block?]) -> Block
+    fails NoRoom {
+  @allocate(size) catch refusal {
+    room = bays.make_room(edit @memory, edit lent, size) else fail refusal
+    rooms.place_block(edit @memory, room, size)
+    @reset_search_start()
+    handles.to(u16(room.start))
+  }
 }
 
 // A block's contents, which can be changed in place if the heap can be.

@@ -4,6 +4,9 @@ import ./handles { Block }
 import ./header
 import ./rooms { Room }
 
+// `end` is where a pinned block starts, or the end of memory. `free` adds up the bay's holes.
+type Bay { start: Size, end: Size, free: Size } where start + free <= end
+
 // Packs the bays in start..end, and returns how many blocks moved.
 pub fn pack(edit memory: [u8], edit lent: [Block?], start: Size, end: Size) -> Size {
   require start <= end <= memory.size <= header.max_memory
@@ -31,4 +34,57 @@ pub fn pack(edit memory: [u8], edit lent: [Block?], start: Size, end: Size) -> S
   }
 
   moved
+}
+
+// Packs the lowest bay whose free bytes would hold a block of this size, and returns its hole. If
+// there's no such bay, nothing changes.
+pub fn make_room(edit memory: [u8], edit lent: [Block?], size: Size) -> Room? {
+  require memory.size <= header.max_memory
+
+  claim if result is some(room) { room.end <= memory.size and room.fits(size) }
+
+  bay = try lowest_bay(memory, lent, header.span_for(size))
+  _ = pack(edit memory, edit lent, bay.start, bay.end)
+  Room { start: bay.end - bay.free, end: bay.end }
+}
+
+fn lowest_bay(memory: [u8], lent: [Block?], span: Int) -> Bay? {
+  claim if result is some(bay) { bay.end <= memory.size and span <= bay.free }
+
+  var bay = bay_from(memory, lent, 0)
+  while bay.free < span {
+    decreases memory.size - bay.end
+
+    if bay.end == memory.size { return none }
+    bay = bay_after(memory, lent, bay.end)
+  }
+
+  bay
+}
+
+fn bay_after(memory: [u8], lent: [Block?], pinned: Size) -> Bay {
+  claim pinned < result.start and result.end <= memory.size
+
+  bay_from(memory, lent, pinned + header.block_span(memory, pinned))
+}
+
+fn bay_from(memory: [u8], lent: [Block?], start: Size) -> Bay {
+  require start <= memory.size
+
+  claim result.start == start and result.end <= memory.size
+
+  var end = start, free = 0
+  while end < memory.size {
+    if header.is_hole(memory, end) {
+      span = header.hole_span(memory, end)
+      free += span
+      end += span
+    } else if handles.find(lent, end) is not none {
+      end += header.block_span(memory, end)
+    } else {
+      break
+    }
+  }
+
+  Bay { start, end, free }
 }

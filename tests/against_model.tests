@@ -4,7 +4,13 @@ import tinyheap { Block, TinyHeap }
 import ./model { Model }
 
 // A step picks a live block by its index, counting round and round.
-type Step = allocate(Size) | free(Size) | resize(Size, Size) | pack(Pins) | pack_one(Size)
+type Step =
+  | allocate(Size)
+  | free(Size)
+  | resize(Size, Size)
+  | pack(Pins)
+  | pack_one(Size)
+  | allocate_making_room(Size, Pins)
 
 // Each bit that's set pins the block with that index, counting round and round. The rest are lent.
 type Pins = u64
@@ -27,6 +33,7 @@ fn Trial.take_step<capacity>(edit self, step: Step) {
     :resize(pick, size) => if not @blocks.is_empty() { @resize(pick % @blocks.size, size) }
     :pack(pins) => @pack(pins)
     :pack_one(pick) => if not @blocks.is_empty() { @pack_one(pick % @blocks.size) }
+    :allocate_making_room(size, pins) => @allocate_making_room(size, pins)
   }
 
   @compare()
@@ -64,6 +71,25 @@ fn Trial.pack<capacity>(edit self, pins: Pins) {
 
 fn Trial.pack_one<capacity>(edit self, index: Size) {
   expect @heap.pack_one(edit @blocks[index]) == @plain.pack([index])
+}
+
+fn Trial.allocate_making_room<capacity>(edit self, size: Size, pins: Pins) {
+  lent = @unpinned(pins)
+  var loan = @lend(lent)
+  if @plain.allocate_making_room(size, lent) {
+    loan.kept.push(@heap.allocate_making_room(size, edit loan.slots))
+    @take_back(loan)
+    @scribble(@blocks.size - 1)
+  } else {
+    expect @heap.allocate_making_room(size, edit loan.slots) fails tinyheap.NoRoom { .. }
+    @take_back(loan)
+  }
+}
+
+// A size that's close to what a bay has free, which is where an answer is likeliest to be wrong.
+fn Trial.tight_size<capacity>(edit self, pins: Pins) -> Size {
+  totals = @plain.free_bytes_by_bay(@unpinned(pins))
+  max(totals[@rng.below(totals.size)] - @rng.below(5), 0)
 }
 
 fn Trial.unpinned<capacity>(self, pins: Pins) -> List<Int> {
@@ -134,7 +160,14 @@ fn Trial.fill_and_empty<capacity>(edit self, largest_size: Size) {
 }
 
 type SmallSize = Int where 0 <= it <= 24
-type SmallStep = allocate(SmallSize) | free(u8) | resize(u8, SmallSize) | pack(Pins) | pack_one(u8)
+
+type SmallStep =
+  | allocate(SmallSize)
+  | free(u8)
+  | resize(u8, SmallSize)
+  | pack(Pins)
+  | pack_one(u8)
+  | allocate_making_room(SmallSize, Pins)
 
 test "generated steps in a crowded heap" (steps: List<SmallStep>) {
   var trial = Trial<24>()
@@ -145,6 +178,7 @@ test "generated steps in a crowded heap" (steps: List<SmallStep>) {
       :resize(pick, size) => :resize(pick, size)
       :pack(pins) => :pack(pins)
       :pack_one(pick) => :pack_one(pick)
+      :allocate_making_room(size, pins) => :allocate_making_room(size, pins)
     })
   }
 
@@ -222,7 +256,9 @@ fn Trial.churn_and_lend<capacity>(edit self, seed: u64) {
       0..=3 => :free(pick)
       4 => :pack(pins)
       5 => :pack_one(pick)
-      6..=10 => :allocate(size)
+      6..=7 => :allocate(size)
+      8..=9 => :allocate_making_room(size, pins)
+      10 => :allocate_making_room(@tight_size(pins), pins)
       else => :resize(pick, size)
     })
   }
@@ -281,9 +317,13 @@ test "every call that's lent a table, with any blocks pinned, in every layout of
   for layout in 0..2 * 3.pow(6) {
     block_count = seven_bytes(layout).blocks.size
     for pins in 0..u64(1) << block_count {
-      var trial = seven_bytes(layout)
-      trial.take_step(:pack(pins))
-      trial.fill_and_empty(6)
+      var steps: List<Step> = [:pack(pins)]
+      for size in 0..=7 { steps.push(:allocate_making_room(size, pins)) }
+      for step in steps {
+        var trial = seven_bytes(layout)
+        trial.take_step(step)
+        trial.fill_and_empty(6)
+      }
     }
   }
 }

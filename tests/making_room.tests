@@ -1,5 +1,5 @@
 // Examples of the calls that are lent a table of handles.
-import tinyheap { Block, TinyHeap }
+import tinyheap { Block, NoRoom, TinyHeap }
 
 // Each block's name, where it starts out, and its slot. A block holds four bytes that follow from
 // its name. P's slot isn't lent unless a test says so.
@@ -17,7 +17,9 @@ fn Name.contents(self) -> List<u8> { List.filled_by(4, i => u8(0xf0 + 2 * Int(se
 // P is pinned between a bay with 10 free bytes and a bay with 20.
 type Board { heap: TinyHeap<60>, slots: List<Block?> }
 
+// How many of a board's slots to lend.
 const without_p = 6
+const with_p = 7
 
 fn Board.new() -> Board {
   var heap = TinyHeap<60>(), slots: List<Block?> = List.filled_by(7, _ => none)
@@ -83,4 +85,57 @@ test "a block whose handle was dropped is pinned" {
   _ = board.take_out(:p)
   expect board.heap.pack(edit board.slots) == 5
   expect board.holes() == [(10, 10), (40, 20)]
+}
+
+test "an allocation packs only the lowest bay that will do, and only if it has to" {
+  (size, offset, offsets) = each(
+    (4, 0, [5, 15, 20, 30, 40, 50]),
+    (9, 10, [0, 5, 20, 30, 40, 50]),
+    (10, 40, [5, 15, 20, 25, 30, 35]),
+  )
+
+  var board = Board()
+  block = board.heap.allocate_making_room(size, edit board.slots[..without_p])
+  expect block.offset == offset and board.heap.bytes(block) == List.filled(size, u8(0))
+  expect board.offsets() == offsets
+}
+
+test "an allocation that no bay can hold moves nothing" {
+  (size, slots) = each((20, without_p), (30, with_p), (1 << 56, with_p))
+  var board = Board()
+  expect board.heap.allocate_making_room(size, edit board.slots[..slots]) fails NoRoom { size }
+  expect board.offsets() == [5, 15, 20, 30, 40, 50]
+}
+
+test "with every handle lent, an allocation can take every free byte" {
+  var board = Board()
+  expect board.heap.allocate_making_room(29, edit board.slots).offset == 30
+  expect board.offsets() == [0, 5, 10, 15, 20, 25] and board.holes().is_empty()
+}
+
+test "512 holes of two bytes make room for one block" {
+  var heap = TinyHeap<2048>(), slots = List<Block?>()
+  blocks = List.filled_by(1024, _ => heap.allocate(1))
+  for block in take blocks {
+    if block.offset % 4 == 0 {
+      heap.free(block)
+    } else {
+      heap.bytes(block)[0] = u8(block.offset / 4 % 256)
+      slots.insert(0, block)
+    }
+  }
+
+  expect heap.allocate_making_room(1023, edit slots) fails NoRoom { size: 1023 }
+  for slot, handle in slots { expect handle?.offset == u16(4 * (511 - slot) + 2) }
+
+  page = heap.allocate_making_room(1022, edit slots)
+  expect page.offset == 1024
+  for n in 0..512 {
+    block = slots[511 - n].take() else panic("the slot is empty")
+    expect block.offset == 2 * n and heap.bytes(block) == [u8(n % 256)]
+    heap.free(block)
+  }
+
+  heap.free(page)
+  expect heap.allocate(2046).offset == 0
 }

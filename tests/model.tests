@@ -100,3 +100,21 @@ pub fn Model.pack(edit self, lent: [Int]) -> Int {
   for bay in @bays(lent) { _ = @pack_bay(bay) }
   lent.count(index => @blocks[index].offset != before[index])
 }
+
+fn Model.free_bytes(self, bay: Bay) -> Int {
+  bay.end - bay.start - bay.members.sum(index => span(@blocks[index].contents.size))
+}
+
+pub fn Model.free_bytes_by_bay(self, lent: [Int]) -> List<Int> {
+  @bays(lent).map(bay => @free_bytes(bay))
+}
+
+// Returns false if there's no room.
+pub fn Model.allocate_making_room(edit self, size: Size, lent: [Int]) -> Bool {
+  if @allocate(size) { return true }
+  bays = @bays(lent)
+  bay = bays.first_where(bay => @free_bytes(bay) >= span(size)) else return false
+  offset = @pack_bay(bay)
+  @blocks.push(ModelBlock { offset, contents: List.filled(size, u8(0)) })
+  true
+}

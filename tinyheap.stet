@@ -234,6 +234,22 @@ pub fn TinyHeap.allocate_making_room<capacity>(edit self, size: Size, edit lent:
   }
 }
 
+// Does just what `resize` would, if that would succeed. Otherwise the block counts as lent, and its
+// own bay ends up packed with the block at its new size. If that bay has too few free bytes, it
+// packs the lowest that has enough, and moves the block there. If this fails, nothing has moved.
+pub fn TinyHeap.resize_making_room<capacity>(
+  edit self,
+  edit block: Block,
+  size: Size,
+  edit lent: [Block?],
+) fails NoRoom {
+  @resize(edit block, size) catch refusal {
+    offset = bays.resize(edit @memory, edit lent, block.offset, size) else fail refusal
+    @reset_search_start()
+    block = handles.to(u16(offset))
+  }
+}
+
 // A block's contents, which can be changed in place if the heap can be.
 pub fn TinyHeap.bytes<capacity>(self, block: Block) -> edit [u8] {
   size = header.block_size(@memory, block.offset)

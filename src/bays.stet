@@ -48,6 +48,32 @@ pub fn make_room(edit memory: [u8], edit lent: [Block?], size: Size) -> Room? {
   Room { start: bay.end - bay.free, end: bay.end }
 }
 
+// Gives a block that isn't in the table a new size, in its own bay if that will do, or else in the
+// lowest that will. Returns its new offset, or none if nothing has changed.
+pub fn resize(edit memory: [u8], edit lent: [Block?], block: Size, size: Size) -> Size? {
+  require memory.size <= header.max_memory
+
+  claim if result is some(offset) { offset < memory.size }
+
+  // To the table the block looks pinned, so its own bay is the two on either side of it.
+  below = bay_before(memory, lent, block)
+  above = bay_after(memory, lent, block)
+  room = Room { start: block - below.free, end: above.end }
+  if header.span_for(size) <= below.free + (above.start - block) + above.free {
+    _ = pack(edit memory, edit lent, below.start, above.end)
+    followers = Room { start: above.start, end: above.end - above.free }
+    rooms.move_with_followers(edit memory, block, followers, room, size)
+    handles.shift(edit lent, followers, room.start + header.span_for(size))
+    return room.start
+  }
+
+  // Neither of those two has enough, so this finds another.
+  distant = try make_room(edit memory, edit lent, size)
+  rooms.move_block(edit memory, block, distant, size)
+  rooms.vacate(edit memory, block)
+  distant.start
+}
+
 fn lowest_bay(memory: [u8], lent: [Block?], span: Int) -> Bay? {
   claim if result is some(bay) { bay.end <= memory.size and span <= bay.free }
 
@@ -59,6 +85,20 @@ fn lowest_bay(memory: [u8], lent: [Block?], span: Int) -> Bay? {
     bay = bay_after(memory, lent, bay.end)
   }
 
+  bay
+}
+
+fn bay_before(memory: [u8], lent: [Block?], pinned: Size) -> Bay {
+  claim result.end == pinned
+
+  var bay = bay_from(memory, lent, 0)
+  while bay.end < pinned {
+    decreases pinned - bay.end
+
+    bay = bay_after(memory, lent, bay.end)
+  }
+
+  if bay.end != pinned { header.wrong_heap() }
   bay
 }
 

@@ -1,4 +1,6 @@
 // Handles, which only this package can make, and the tables in which a user lends them.
+import ./header
+import ./rooms { Room }
 
 // The handle of an allocated block. It can't be copied, so a block can't be freed twice or used
 // once it's freed. Nothing ties it to its heap, so use it only with the one that it came from, and
@@ -15,4 +17,15 @@ pub fn to(offset: u16) -> Block { Block { offset } }
 // to index it in, so this may read all of it.
 pub fn find(lent: [Block?], offset: Size) -> Size? {
   lent.find_where(slot => slot is some(block) and block.offset == offset)
+}
+
+// Updates the handles of the blocks in a stretch, which have moved together to start at `to`.
+pub fn shift(edit lent: [Block?], stretch: Room, to: Size) {
+  require to + (stretch.end - stretch.start) <= header.max_memory
+
+  for edit slot in lent {
+    if edit slot is some(block) and stretch.start <= block.offset < stretch.end {
+      block.offset = u16(to + (block.offset - stretch.start))
+    }
+  }
 }

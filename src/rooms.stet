@@ -260,6 +260,30 @@ pub fn slide_down(edit memory: [u8], block: Size, to: Size) {
   move_block(edit memory, block, Room { start: to, end: block + header.span_for(size) }, size)
 }
 
+// Gives a block a new size at the start of a room that holds it and the blocks that follow it with
+// no gap. Those move up or down to follow it still, and what's left becomes one hole.
+pub fn move_with_followers(
+  edit memory: [u8],
+  block: Size,
+  followers: Room,
+  room: Room,
+  size: Size,
+) {
+  require followers.end <= room.end <= memory.size <= header.max_memory
+  require header.span_for(size) + (followers.end - followers.start) <= room.end - room.start
+
+  to = room.start + header.span_for(size)
+  length = followers.end - followers.start
+
+  // Whichever would be overwritten has to go first.
+  if to > followers.start { memory.copy_items(followers.start, to, length) }
+  move_block(edit memory, block, Room { start: room.start, end: to }, size)
+  if to < followers.start { memory.copy_items(followers.start, to, length) }
+  if to + length < room.end {
+    header.write_hole(edit memory, to + length, room.end - to - length)
+  }
+}
+
 // Turns a block into a hole of the same span.
 pub fn vacate(edit memory: [u8], block: Size) {
   require memory.size <= header.max_memory

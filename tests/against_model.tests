@@ -11,6 +11,7 @@ type Step =
   | pack(Pins)
   | pack_one(Size)
   | allocate_making_room(Size, Pins)
+  | resize_making_room(Size, Size, Pins)
 
 // Each bit that's set pins the block with that index, counting round and round. The rest are lent.
 type Pins = u64
@@ -34,6 +35,9 @@ fn Trial.take_step<capacity>(edit self, step: Step) {
     :pack(pins) => @pack(pins)
     :pack_one(pick) => if not @blocks.is_empty() { @pack_one(pick % @blocks.size) }
     :allocate_making_room(size, pins) => @allocate_making_room(size, pins)
+    :resize_making_room(pick, size, pins) => if not @blocks.is_empty() {
+      @resize_making_room(pick % @blocks.size, size, pins)
+    }
   }
 
   @compare()
@@ -86,10 +90,28 @@ fn Trial.allocate_making_room<capacity>(edit self, size: Size, pins: Pins) {
   }
 }
 
+fn Trial.resize_making_room<capacity>(edit self, index: Size, size: Size, pins: Pins) {
+  lent = @unpinned(pins).filter(other => other != index)
+  var loan = @lend(lent)
+  edit block = loan.kept[index] else panic("a handle was lost")
+  if @plain.resize_making_room(index, size, lent) {
+    @heap.resize_making_room(edit block, size, edit loan.slots)
+    @take_back(loan)
+    @scribble(index)
+  } else {
+    expect @heap.resize_making_room(edit block, size, edit loan.slots) fails tinyheap.NoRoom { .. }
+    @take_back(loan)
+  }
+}
+
 // A size that's close to what a bay has free, which is where an answer is likeliest to be wrong.
 fn Trial.tight_size<capacity>(edit self, pins: Pins) -> Size {
   totals = @plain.free_bytes_by_bay(@unpinned(pins))
   max(totals[@rng.below(totals.size)] - @rng.below(5), 0)
+}
+
+fn Trial.size_of<capacity>(self, pick: Size) -> Size {
+  if @blocks.is_empty() { 0 } else { @plain.blocks[pick % @blocks.size].contents.size }
 }
 
 fn Trial.unpinned<capacity>(self, pins: Pins) -> List<Int> {
@@ -168,6 +190,7 @@ type SmallStep =
   | pack(Pins)
   | pack_one(u8)
   | allocate_making_room(SmallSize, Pins)
+  | resize_making_room(u8, SmallSize, Pins)
 
 test "generated steps in a crowded heap" (steps: List<SmallStep>) {
   var trial = Trial<24>()
@@ -179,6 +202,7 @@ test "generated steps in a crowded heap" (steps: List<SmallStep>) {
       :pack(pins) => :pack(pins)
       :pack_one(pick) => :pack_one(pick)
       :allocate_making_room(size, pins) => :allocate_making_room(size, pins)
+      :resize_making_room(pick, size, pins) => :resize_making_room(pick, size, pins)
     })
   }
 
@@ -259,7 +283,10 @@ fn Trial.churn_and_lend<capacity>(edit self, seed: u64) {
       6..=7 => :allocate(size)
       8..=9 => :allocate_making_room(size, pins)
       10 => :allocate_making_room(@tight_size(pins), pins)
-      else => :resize(pick, size)
+      11 => :resize(pick, size)
+      12..=13 => :resize_making_room(pick, size, pins)
+      14 => :resize_making_room(pick, @tight_size(pins), pins)
+      else => :resize_making_room(pick, @size_of(pick) + @tight_size(pins) + rng.below(3), pins)
     })
   }
 }
@@ -318,7 +345,13 @@ test "every call that's lent a table, with any blocks pinned, in every layout of
     block_count = seven_bytes(layout).blocks.size
     for pins in 0..u64(1) << block_count {
       var steps: List<Step> = [:pack(pins)]
-      for size in 0..=7 { steps.push(:allocate_making_room(size, pins)) }
+      for size in 0..=7 {
+        steps.push(:allocate_making_room(size, pins))
+        for index in seven_bytes(layout).unpinned(pins) {
+          steps.push(:resize_making_room(index, size, pins))
+        }
+      }
+
       for step in steps {
         var trial = seven_bytes(layout)
         trial.take_step(step)

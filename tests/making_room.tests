@@ -15,7 +15,7 @@ table Name | start: Int | slot: Size {
 fn Name.contents(self) -> List<u8> { List.filled_by(4, i => u8(0xf0 + 2 * Int(self) + i)) }
 
 // P is pinned between a bay with 10 free bytes and a bay with 20.
-type Board { heap: TinyHeap<60>, slots: List<Block?> }
+type Board { heap: TinyHeap<60>, slots: List<Block?>, sizes: [Size; 6] = [4; 6] }
 
 // How many of a board's slots to lend.
 const without_p = 6
@@ -40,12 +40,25 @@ fn Board.take_out(edit self, name: Name) -> Block {
   @slots[name.slot].take() else panic("the slot is empty")
 }
 
+// Resizes a block with every handle but P's lent, and returns whether that worked.
+fn Board.resize(edit self, name: Name, size: Size) -> Bool {
+  var block = @take_out(name), is_resized = true
+  @heap.resize_making_room(edit block, size, edit @slots[..without_p]) catch refusal {
+    expect refusal == NoRoom { size }
+    is_resized = false
+  }
+
+  @slots[name.slot] = block
+  if is_resized { @sizes[Int(name)] = size }
+  is_resized
+}
+
 // Checks that every block has kept its contents, and returns the offsets of A, B, P, C, D and E.
 fn Board.offsets(self) -> List<Int> {
   expect @slots[1] is none
   Name.all.map(name => {
     some(block) = @slots[name.slot] else panic("the slot is empty")
-    expect @heap.bytes(block) == name.contents()
+    expect @heap.bytes(block) == name.contents() + List.filled(@sizes[Int(name)] - 4, u8(0))
     Int(block.offset)
   })
 }
@@ -138,4 +151,53 @@ test "512 holes of two bytes make room for one block" {
 
   heap.free(page)
   expect heap.allocate(2046).offset == 0
+}
+
+test "a resize that needs no packing moves no other block" {
+  var board = Board()
+  expect board.resize(:b, 9)
+  expect board.offsets() == [5, 10, 20, 30, 40, 50]
+}
+
+test "a block grows in its own bay, and later blocks move up or down to follow it" {
+  (name, size, offsets, holes) = each(
+    (Name.b, 14, [0, 5, 20, 30, 40, 50], [(25, 5), (35, 5), (45, 5), (55, 5)].list()),
+    (Name.d, 20, [5, 15, 20, 25, 30, 51], [(0, 5), (10, 5), (56, 4)].list()),
+    (Name.c, 24, [5, 15, 20, 25, 50, 55], [(0, 5), (10, 5)].list()),
+  )
+
+  var board = Board()
+  expect board.resize(name, size)
+  expect board.offsets() == offsets and board.holes() == holes
+}
+
+test "a block that its own bay can't hold moves to another, and leaves a hole" {
+  var board = Board()
+  expect board.resize(:b, 15)
+  expect board.offsets() == [5, 40, 20, 25, 30, 35]
+  expect board.holes() == [(0, 5), (10, 10), (56, 4)]
+}
+
+test "a resize that no bay can hold moves nothing" {
+  (name, size) = each((Name.c, 25), (Name.b, 20), (Name.a, 1 << 56))
+  var board = Board()
+  expect not board.resize(name, size)
+  expect board.offsets() == [5, 15, 20, 30, 40, 50]
+}
+
+test "a longer header counts as growth" {
+  var heap = TinyHeap<2048>(), f = heap.allocate(243), g = heap.allocate(1800)
+  f_contents = List.filled_by(243, i => u8(255 - i))
+  g_contents = List.filled_by(1800, i => u8(i % 251))
+  heap.bytes(f).copy_from(f_contents)
+  heap.bytes(g).copy_from(g_contents)
+  var lent: [Block?; 1] = [g]
+
+  expect heap.resize_making_room(edit f, 245, edit lent) fails NoRoom { size: 245 }
+  expect f.offset == 0 and heap.bytes(f) == f_contents and lent[0]?.offset == 244
+
+  heap.resize_making_room(edit f, 244, edit lent)
+  expect f.offset == 0 and heap.bytes(f) == f_contents + [0]
+  expect lent[0] is some(moved) and moved.offset == 246 and heap.bytes(moved) == g_contents
+  expect heap.audit().map(region => region.span) == [246, 1802]
 }

@@ -47,11 +47,14 @@ pub fn Model.allocate(edit self, size: Size) -> Bool {
 // Returns false if there's no room.
 pub fn Model.resize(edit self, index: Size, size: Size) -> Bool {
   offset = @offset_after_resize(@blocks[index], size) else return false
-  edit block = @blocks[index]
-  block.offset = offset
-  block.contents.truncate(size)
-  block.contents.grow_to(size, 0)
+  @blocks[index].offset = offset
+  @blocks[index].set_size(size)
   true
+}
+
+fn ModelBlock.set_size(edit self, size: Size) {
+  @contents.truncate(size)
+  @contents.grow_to(size, 0)
 }
 
 fn Model.offset_after_resize(self, block: ModelBlock, size: Size) -> Int? {
@@ -116,5 +119,23 @@ pub fn Model.allocate_making_room(edit self, size: Size, lent: [Int]) -> Bool {
   bay = bays.first_where(bay => @free_bytes(bay) >= span(size)) else return false
   offset = @pack_bay(bay)
   @blocks.push(ModelBlock { offset, contents: List.filled(size, u8(0)) })
+  true
+}
+
+// Returns false if there's no room.
+pub fn Model.resize_making_room(edit self, index: Size, size: Size, lent: [Int]) -> Bool {
+  if @resize(index, size) { return true }
+  bays = @bays(lent + [index])
+  own = bays.first_where(bay => bay.members.has(index)) else panic("the block is in no bay")
+  if @free_bytes(own) >= span(size) - span(@blocks[index].contents.size) {
+    @blocks[index].set_size(size)
+    _ = @pack_bay(own)
+    return true
+  }
+
+  other = bays.first_where(bay => bay != own and @free_bytes(bay) >= span(size)) else return false
+  offset = @pack_bay(other)
+  @blocks[index].offset = offset
+  @blocks[index].set_size(size)
   true
 }

@@ -24,6 +24,11 @@ fn use_every_call<capacity>(size: Size, new_size: Size) -> Bool fails NoRoom {
   var heap = TinyHeap<capacity>(), block = heap.allocate(size)
   heap.bytes(block).fill(1)
   heap.resize(edit block, new_size)
+  var lent: [Block?; 2] = [heap.allocate(size), none]
+  _ = heap.pack(edit lent)
+  _ = heap.pack_one(edit block)
+  lent[1] = heap.allocate_making_room(size, edit lent)
+  heap.resize_making_room(edit block, size, edit lent)
   heap.free(block)
   heap.audit().any(region => region.span == heap.usage().free_bytes)
 }

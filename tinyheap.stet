@@ -17,6 +17,7 @@ import ./src/format
 import ./src/handles
 import ./src/header
 import ./src/layout
+import ./src/loans
 import ./src/rooms { Room }
 
 pub type Audit = audit.Audit
@@ -208,6 +209,28 @@ pub fn TinyHeap.resize<capacity>(edit self, edit block: Block, size: Size) fails
 // moved. Each handle is updated in its own slot. Every other block is pinned, and those divide the
 // heap into bays. Each bay's free bytes end up as one hole at its end.
 pub fn TinyHeap.pack<capacity>(edit self, edit lent: [Block?]) -> Size {
+  spec was = old self
+  spec is_fair = was.can_lend(old lent)
+
+  claim if is_fair { @kept_lent(lent, was, old lent) }
+  claim if is_fair {
+    every at in 0..capacity { @same_pinned(lent, was, old lent, at) }
+  }
+
+  // Each lent block goes where packing puts it, and what's left of each bay is one hole.
+  claim if is_fair { loans.packs(was.memory, old lent, lent, 0, capacity) }
+  claim if is_fair { result == loans.count_moved(old lent, lent) }
+  claim if is_fair {
+    every end in 0..=capacity {
+      if loans.is_bay_end(was.memory, old lent, end) {
+        layout.is_one_hole(@memory, loans.packed_end(was.memory, old lent, end), end)
+      }
+    }
+  }
+
+  claim never panics except [header.wrong_heap]
+  claim before header.wrong_heap() { not is_fair }
+
   moved = bays.pack(edit @memory, edit lent, 0, capacity)
   @reset_search_start()
   moved
@@ -215,7 +238,32 @@ pub fn TinyHeap.pack<capacity>(edit self, edit lent: [Block?]) -> Size {
 
 // Packs with just this handle lent, and returns 1 if its block moved, or else 0.
 pub fn TinyHeap.pack_one<capacity>(edit self, edit block: Block) -> Size {
+  spec was = old self
+  spec from = old block.offset
+  spec is_fair = was.owns(old block)
+
+  // The block slides to the start of the free space before it, and no other block changes.
+  claim if is_fair {
+    @owns(block) and @contents(block.offset) == was.contents(from)
+  }
+
+  claim if is_fair {
+    was.is_free(block.offset, from) and not was.is_free(block.offset - 1, from)
+  }
+
+  claim if is_fair {
+    if block.offset == from { result == 0 } else { result == 1 and not @has_block(from) }
+  }
+
+  claim if is_fair {
+    every at in 0..capacity { at == from or at == block.offset or @same_block(was, at) }
+  }
+
+  claim never panics except [header.wrong_heap]
+  claim before header.wrong_heap() { not is_fair }
+
   var lent: [Block?; 1] = [handles.to(block.offset)]
+  proof if is_fair { loans.packing_alone(@memory, lent, from) }
   moved = @pack(edit lent)
   if lent[0] is some(packed) { block = handles.to(packed.offset) }
   moved
@@ -307,6 +355,9 @@ fn TinyHeap.search<capacity>(edit self, size: Size) -> Room fails NoRoom {
 
 // Packing fills the holes at the bottom, so this spares later searches a walk over those blocks.
 fn TinyHeap.reset_search_start<capacity>(edit self) {
+  claim @memory == old @memory and if layout.is_tiled(@memory) { @is_valid() }
+  claim before header.wrong_heap() { not layout.is_tiled(old @memory) }
+
   @search_start = unaligned(u16(rooms.best_search_start(@memory)))
 }
 
@@ -352,6 +403,37 @@ pub spec fn TinyHeap.has_room_without<capacity>(self, block: Int, offset: Int, s
 // Whether both heaps have a block here, with the same size and contents, or neither has one.
 pub spec fn TinyHeap.same_block<capacity>(self, other: TinyHeap<capacity>, offset: Int) -> Bool {
   layout.same_block(other.memory, @memory, offset)
+}
+
+// Whether each handle in the table leads to a block of this heap, and no two to the same one.
+pub spec fn TinyHeap.can_lend<capacity>(self, lent: [Block?]) -> Bool {
+  @is_valid() and loans.is_fair(@memory, lent)
+}
+
+pub spec fn TinyHeap.is_pinned<capacity>(self, lent: [Block?], offset: Int) -> Bool {
+  loans.is_pinned(@memory, lent, offset)
+}
+
+// Whether each slot still leads to its own block, with the same size and contents, or is still
+// empty.
+pub spec fn TinyHeap.kept_lent<capacity>(
+  self,
+  lent: [Block?],
+  was: TinyHeap<capacity>,
+  was_lent: [Block?],
+) -> Bool {
+  @is_valid() and loans.keeps_lent(was.memory, was_lent, @memory, lent)
+}
+
+// Whether both heaps have a pinned block here, with the same size and contents, or neither has one.
+pub spec fn TinyHeap.same_pinned<capacity>(
+  self,
+  lent: [Block?],
+  was: TinyHeap<capacity>,
+  was_lent: [Block?],
+  offset: Int,
+) -> Bool {
+  loans.same_pinned(was.memory, was_lent, @memory, lent, offset)
 }
 
 // Whether `rest` is what remains of this heap's audit, from this offset on.

@@ -1,7 +1,12 @@
 // Moves the blocks whose handles are lent. Every other block is *pinned*, and those and the ends of
 // memory divide it into *bays*.
-import ./handles { Block }
+import ./format { contents, end_of, same_outside }
+import ./handles { Block, offset_at }
 import ./header
+import ./layout { is_block, is_boundary, is_one_hole, is_stretch, only_holes, same_regions_outside }
+import ./loans {
+  bay_start, count_moved, is_bay_end, is_fair, is_pinned, only_moves_lent, packed_end, packs,
+}
 import ./rooms { Room }
 
 // `end` is where a pinned block starts, or the end of memory. `free` adds up the bay's holes.
@@ -11,9 +16,59 @@ type Bay { start: Size, end: Size, free: Size } where start + free <= end
 pub fn pack(edit memory: [u8], edit lent: [Block?], start: Size, end: Size) -> Size {
   require start <= end <= memory.size <= header.max_memory
 
+  spec before = old memory
+  spec was_lent = old lent
+  spec is_valid = is_fair(before, was_lent)
+    and is_stretch(before, start, end)
+    and bay_start(before, was_lent, start) == start
+
+  claim if is_valid { only_moves_lent(before, was_lent, memory, lent) }
+  claim if is_valid { packs(before, was_lent, lent, start, end) }
+  claim if is_valid { result == count_moved(was_lent, lent) }
+  claim if is_valid {
+    every at in start..=end {
+      if at == end or is_pinned(before, was_lent, at) {
+        is_one_hole(memory, packed_end(before, was_lent, at), at)
+      }
+    }
+  }
+
+  claim before header.wrong_heap() { not is_valid }
+
   // The free bytes that have been passed in this bay are one hole, from `next` to `at`.
   var next = start, at = start, moved = 0
   while at < end {
+    invariant start <= next <= at <= memory.size and moved <= at
+    invariant if is_valid {
+      at <= end and is_boundary(before, at) and next == packed_end(before, was_lent, at)
+    }
+
+    invariant if is_valid {
+      is_stretch(memory, next, at) and is_one_hole(memory, next, at)
+    }
+
+    invariant if is_valid {
+      same_outside(before, memory, start, at) and same_regions_outside(before, memory, start, at)
+    }
+
+    invariant if is_valid { only_moves_lent(before, was_lent, memory, lent) }
+    invariant if is_valid { packs(before, was_lent, lent, start, at) }
+    invariant if is_valid {
+      every slot in 0..lent.size { offset_at(lent, slot) <= offset_at(was_lent, slot) }
+    }
+
+    invariant if is_valid { moved == count_moved(was_lent, lent) }
+    invariant if is_valid {
+      every pinned in start..at {
+        if is_pinned(before, was_lent, pinned) {
+          pinned < next and is_one_hole(memory, packed_end(before, was_lent, pinned), pinned)
+        }
+      }
+    }
+
+    decreases memory.size - at
+
+    proof if is_valid { loans.passing_a_region(before, was_lent, at) }
     if header.is_hole(memory, at) {
       at += header.hole_span(memory, at)
       rooms.merge_holes(edit memory, Room { start: next, end: at })

@@ -16,6 +16,11 @@ pub fn to(offset: u16) -> Block { Block { offset } }
 // Finds the slot whose handle leads to this offset. A table is in any order, and there's no memory
 // to index it in, so this may read all of it.
 pub fn find(lent: [Block?], offset: Size) -> Size? {
+  claim if result is some(slot) { slot < lent.size and offset_at(lent, slot) == offset }
+  claim if result is none {
+    every slot in 0..lent.size { offset_at(lent, slot) != offset }
+  }
+
   lent.find_where(slot => offset_in(slot) == offset)
 }
 
@@ -34,4 +39,9 @@ pub fn shift(edit lent: [Block?], stretch: Room, to: Size) {
       block.offset = u16(to + (block.offset - stretch.start))
     }
   }
+}
+
+// The offset that a slot's handle leads to, or -1 if it has none. This is only for claims.
+pub spec fn offset_at(lent: [Block?], slot: Int) -> Int {
+  if 0 <= slot < lent.size and lent[slot] is some(block) { block.offset } else { -1 }
 }

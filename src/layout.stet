@@ -48,6 +48,11 @@ pub spec fn only_holes(memory: [u8], start: Int, end: Int) -> Bool {
   is_stretch(memory, start, end) and every at in start..end { not is_block(memory, at) }
 }
 
+// Whether start..end is empty, or is a single hole.
+pub spec fn is_one_hole(memory: [u8], start: Int, end: Int) -> Bool {
+  start == end or (is_hole(memory, start) and end_of(memory, start) == end)
+}
+
 // Whether no hole that starts before `end` is followed directly by another.
 pub spec fn is_merged(memory: [u8], end: Int) -> Bool {
   every at in 0..end {

@@ -2,8 +2,8 @@
 import ./format { contents, end_of, has_hole_tag, is_resized, same_outside, shortest_span, size_at }
 import ./header
 import ./layout {
-  is_block, is_free, is_free_without, is_hole, is_merged, is_stretch, is_tiled, only_blocks,
-  only_holes, same_blocks, same_regions_outside,
+  is_block, is_free, is_free_without, is_hole, is_merged, is_one_hole, is_stretch, is_tiled,
+  only_blocks, only_holes, same_blocks, same_regions_outside,
 }
 
 // A stretch of memory that a block may take. It starts and ends where a block or a hole does.
@@ -35,9 +35,13 @@ pub fn best_search_start(memory: [u8]) -> Size {
   require memory.size >= 1
 
   claim result < memory.size
+  claim if is_tiled(memory) { only_blocks(memory, 0, result) }
+  claim before header.wrong_heap() { not is_tiled(memory) }
 
   var at = 0
   while not header.is_hole(memory, at) and at + header.block_span(memory, at) < memory.size {
+    invariant at < memory.size and if is_tiled(memory) { only_blocks(memory, 0, at) }
+
     at += header.block_span(memory, at)
   }
 
@@ -123,6 +127,7 @@ pub fn merge_holes(edit memory: [u8], room: Room) {
   spec is_valid = only_holes(old memory, room.start, room.end)
 
   claim has_hole_tag(memory, room.start) and end_of(memory, room.start) == room.end
+  claim same_outside(old memory, memory, room.start, room.end)
   claim if is_valid {
     is_stretch(memory, room.start, room.end) and same_blocks(old memory, memory)
   }
@@ -255,6 +260,16 @@ pub fn move_block(edit memory: [u8], block: Size, room: Room, size: Size) {
 // Moves a block down to the start of the free space before it, which becomes one hole after it.
 pub fn slide_down(edit memory: [u8], block: Size, to: Size) {
   require to < block, memory.size <= header.max_memory
+
+  spec end = end_of(old memory, block)
+  spec is_valid = is_block(old memory, block) and only_holes(old memory, to, block)
+
+  claim contents(memory, to) == contents(old memory, block)
+  claim end_of(memory, to) == to + (end - block)
+  claim same_outside(old memory, memory, to, end)
+  claim if is_valid { fills_room(old memory, memory, Room { start: to, end }) }
+  claim if is_valid { is_one_hole(memory, to + (end - block), end) }
+  claim before header.wrong_heap() { not is_valid }
 
   size = header.block_size(memory, block)
   move_block(edit memory, block, Room { start: to, end: block + header.span_for(size) }, size)

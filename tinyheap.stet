@@ -274,7 +274,60 @@ pub fn TinyHeap.pack_one<capacity>(edit self, edit block: Block) -> Size {
 // moved.
 pub fn TinyHeap.allocate_making_room<capacity>(edit self, size: Size, edit lent: [Block?]) -> Block
     fails NoRoom {
+  spec was = old self
+  spec is_fair = was.can_lend(old lent)
+  spec fits_as_is = any at in 0..capacity { was.has_room(at, size) }
+  spec bay_end = loans.lowest_bay_end(was.memory, old lent, size)
+
+  // No block is harmed, and the only new one is the block of zeros that's returned.
+  claim if is_fair { @kept_lent(lent, was, old lent) }
+  claim if is_fair {
+    every at in 0..capacity {
+      (succeeds and at == result.offset) or @same_pinned(lent, was, old lent, at)
+    }
+  }
+
+  claim if is_fair and succeeds {
+    @is_pinned(lent, result.offset)
+      and not was.is_pinned(old lent, result.offset)
+      and format.is_resized([], @contents(result.offset), size)
+  }
+
+  // It's refused only if no bay will do, and then nothing changes.
+  claim if is_fair { fails == (not fits_as_is and bay_end is none) }
+  claim if is_fair and fails {
+    identical(lent, old lent) and every at in 0..capacity { @same_block(was, at) }
+  }
+
+  claim if is_fair and fails and every at in 0..capacity { not was.is_pinned(old lent, at) } {
+    was.free_bytes() < format.shortest_span(size)
+  }
+
+  // It packs nothing if the block fits as things are, and otherwise just the lowest bay that will
+  // do.
+  claim if is_fair and succeeds and fits_as_is {
+    identical(lent, old lent)
+      and was.has_room(result.offset, size)
+      and every at in 0..result.offset { not was.has_room(at, size) }
+  }
+
+  claim if is_fair and succeeds and not fits_as_is and bay_end is some(end) {
+    loans.packs(was.memory, old lent, lent, loans.bay_start(was.memory, old lent, end), end)
+      and result.offset == loans.packed_end(was.memory, old lent, end)
+  }
+
+  claim never panics except [header.wrong_heap]
+  claim before header.wrong_heap() { not is_fair }
+
   @allocate(size) catch refusal {
+    proof if is_fair {
+      loans.same_blocks_make_same_bays(was.memory, @memory, lent, size)
+    }
+
+    proof if is_fair and every at in 0..capacity { not was.is_pinned(lent, at) } {
+      loans.one_bay(was.memory, lent, capacity)
+    }
+
     room = bays.make_room(edit @memory, edit lent, size) else fail refusal
     rooms.place_block(edit @memory, room, size)
     @reset_search_start()
@@ -403,6 +456,11 @@ pub spec fn TinyHeap.has_room_without<capacity>(self, block: Int, offset: Int, s
 // Whether both heaps have a block here, with the same size and contents, or neither has one.
 pub spec fn TinyHeap.same_block<capacity>(self, other: TinyHeap<capacity>, offset: Int) -> Bool {
   layout.same_block(other.memory, @memory, offset)
+}
+
+// How many bytes belong to no block.
+pub spec fn TinyHeap.free_bytes<capacity>(self) -> Int {
+  capacity - loans.block_bytes(@memory, capacity)
 }
 
 // Whether each handle in the table leads to a block of this heap, and no two to the same one.

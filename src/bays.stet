@@ -3,9 +3,12 @@
 import ./format { contents, end_of, same_outside }
 import ./handles { Block, offset_at }
 import ./header
-import ./layout { is_block, is_boundary, is_one_hole, is_stretch, only_holes, same_regions_outside }
+import ./layout {
+  is_block, is_boundary, is_one_hole, is_stretch, is_tiled, only_holes, same_regions_outside,
+}
 import ./loans {
-  bay_start, count_moved, is_bay_end, is_fair, is_pinned, only_moves_lent, packed_end, packs,
+  bay_start, count_moved, is_bay_end, is_fair, is_pinned, bay_has_room, lowest_bay_end,
+  only_moves_lent, packed_end, packs,
 }
 import ./rooms { Room }
 
@@ -96,9 +99,23 @@ pub fn pack(edit memory: [u8], edit lent: [Block?], start: Size, end: Size) -> S
 pub fn make_room(edit memory: [u8], edit lent: [Block?], size: Size) -> Room? {
   require memory.size <= header.max_memory
 
-  claim if result is some(room) { room.end <= memory.size and room.fits(size) }
+  spec before = old memory
+  spec was_lent = old lent
+  spec is_valid = is_fair(before, was_lent)
 
-  bay = try lowest_bay(memory, lent, header.span_for(size))
+  claim if result is some(room) { room.end <= memory.size and room.fits(size) }
+  claim if result is none { memory == before and identical(lent, was_lent) }
+  claim if is_valid { result?.end == lowest_bay_end(before, was_lent, size) }
+  claim if is_valid { only_moves_lent(before, was_lent, memory, lent) }
+  claim if is_valid and result is some(room) {
+    packs(before, was_lent, lent, bay_start(before, was_lent, room.end), room.end)
+      and room.start == packed_end(before, was_lent, room.end)
+      and only_holes(memory, room.start, room.end)
+  }
+
+  claim before header.wrong_heap() { not is_valid }
+
+  bay = try lowest_bay(memory, lent, size)
   _ = pack(edit memory, edit lent, bay.start, bay.end)
   Room { start: bay.end - bay.free, end: bay.end }
 }
@@ -129,11 +146,19 @@ pub fn resize(edit memory: [u8], edit lent: [Block?], block: Size, size: Size) -
   distant.start
 }
 
-fn lowest_bay(memory: [u8], lent: [Block?], span: Int) -> Bay? {
-  claim if result is some(bay) { bay.end <= memory.size and span <= bay.free }
+fn lowest_bay(memory: [u8], lent: [Block?], size: Size) -> Bay? {
+  claim if result is some(bay) { bay.end <= memory.size and header.span_for(size) <= bay.free }
+  claim if is_tiled(memory) { result?.end == lowest_bay_end(memory, lent, size) }
+  claim if is_tiled(memory) and result is some(bay) { describes(bay, memory, lent) }
+  claim before header.wrong_heap() { not is_tiled(memory) }
 
   var bay = bay_from(memory, lent, 0)
-  while bay.free < span {
+  while bay.free < header.span_for(size) {
+    invariant bay.end <= memory.size and if is_tiled(memory) { describes(bay, memory, lent) }
+    invariant if is_tiled(memory) {
+      every end in 0..bay.end { not bay_has_room(memory, lent, end, size) }
+    }
+
     decreases memory.size - bay.end
 
     if bay.end == memory.size { return none }
@@ -158,18 +183,31 @@ fn bay_before(memory: [u8], lent: [Block?], pinned: Size) -> Bay {
 }
 
 fn bay_after(memory: [u8], lent: [Block?], pinned: Size) -> Bay {
-  claim pinned < result.start and result.end <= memory.size
+  spec is_valid = is_tiled(memory) and is_pinned(memory, lent, pinned)
 
+  claim result.start == end_of(memory, pinned) and result.end <= memory.size
+  claim pinned < result.start
+  claim if is_valid { describes(result, memory, lent) }
+  claim before header.wrong_heap() { not is_valid }
+
+  proof if is_valid { loans.passing_a_region(memory, lent, pinned) }
   bay_from(memory, lent, pinned + header.block_span(memory, pinned))
 }
 
 fn bay_from(memory: [u8], lent: [Block?], start: Size) -> Bay {
   require start <= memory.size
 
+  spec is_valid = is_stretch(memory, start, memory.size) and bay_start(memory, lent, start) == start
+
   claim result.start == start and result.end <= memory.size
+  claim if is_valid { describes(result, memory, lent) }
+  claim before header.wrong_heap() { not is_valid }
 
   var end = start, free = 0
   while end < memory.size {
+    invariant if is_valid { is_part_of_bay(memory, lent, start, end, free) }
+
+    proof if is_valid { loans.passing_a_region(memory, lent, end) }
     if header.is_hole(memory, end) {
       span = header.hole_span(memory, end)
       free += span
@@ -182,4 +220,18 @@ fn bay_from(memory: [u8], lent: [Block?], start: Size) -> Bay {
   }
 
   Bay { start, end, free }
+}
+
+// Whether this is really one of the bays, and has that many free bytes.
+spec fn describes(bay: Bay, memory: [u8], lent: [Block?]) -> Bool {
+  is_bay_end(memory, lent, bay.end) and is_part_of_bay(memory, lent, bay.start, bay.end, bay.free)
+}
+
+// Whether a bay starts at `start`, and goes on at least to `end`, with that many free bytes so far.
+spec fn is_part_of_bay(memory: [u8], lent: [Block?], start: Int, end: Int, free: Int) -> Bool {
+  is_stretch(memory, start, end)
+    and bay_start(memory, lent, start) == start
+    and bay_start(memory, lent, end) == start
+    and (every at in start..end { not is_pinned(memory, lent, at) })
+    and free == end - packed_end(memory, lent, end)
 }

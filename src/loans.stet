@@ -1,8 +1,8 @@
 // What a table of lent handles means for a heap's memory, for claims to use. None of this is
 // compiled.
-import ./format { contents, end_of }
+import ./format { contents, end_of, shortest_span }
 import ./handles { Block, offset_at }
-import ./layout { is_block, is_boundary, is_free, is_tiled, same_block }
+import ./layout { is_block, is_boundary, is_free, is_tiled, same_block, same_blocks }
 
 // Whether memory is tiled, and each handle in the table leads to a block of its own.
 pub spec fn is_fair(memory: [u8], lent: [Block?]) -> Bool {
@@ -80,6 +80,24 @@ pub spec fn packed_end(memory: [u8], lent: [Block?], at: Int) -> Int {
   start + block_bytes(memory, at) - block_bytes(memory, start)
 }
 
+// Whether a bay ends here whose free bytes add up to a block of this size and its header.
+pub spec fn bay_has_room(memory: [u8], lent: [Block?], end: Int, size: Int) -> Bool {
+  is_bay_end(memory, lent, end) and shortest_span(size) <= end - packed_end(memory, lent, end)
+}
+
+// Where the lowest bay that has room for this size ends.
+pub spec fn lowest_bay_end(memory: [u8], lent: [Block?], size: Int) -> Int? {
+  opaque
+
+  claim if result is some(end) {
+    0 <= end <= memory.size and bay_has_room(memory, lent, end, size)
+  }
+
+  claim every end in 0..(result else memory.size + 1) { not bay_has_room(memory, lent, end, size) }
+
+  range_list(0, memory.size + 1).find_where(end => bay_has_room(memory, lent, end, size))
+}
+
 // Whether the handles in start..end have gone to where packing puts them, and no other has changed.
 pub spec fn packs(before: [u8], was_lent: [Block?], lent: [Block?], start: Int, end: Int) -> Bool {
   lent.size == was_lent.size and every slot in 0..lent.size {
@@ -105,6 +123,45 @@ pub proof fn passing_a_region(memory: [u8], lent: [Block?], at: Int) {
     == block_bytes(memory, at) + if is_block(memory, at) { end - at } else { 0 }
 
   passing_no_block(memory, lent, at + 1, end)
+}
+
+// A search that's refused merges holes, which changes nothing about the bays.
+pub proof fn same_blocks_make_same_bays(before: [u8], after: [u8], lent: [Block?], size: Int) {
+  require same_blocks(before, after)
+
+  claim every at in 0..=before.size {
+    bay_start(after, lent, at) == bay_start(before, lent, at)
+      and block_bytes(after, at) == block_bytes(before, at)
+  } by {
+    same_up_to(before, after, lent, at)
+  }
+
+  claim every at in 0..=before.size {
+    packed_end(after, lent, at) == packed_end(before, lent, at)
+  } by {
+    same_up_to(before, after, lent, at)
+    same_up_to(before, after, lent, bay_start(before, lent, at))
+  }
+
+  claim lowest_bay_end(after, lent, size) == lowest_bay_end(before, lent, size)
+}
+
+proof fn same_up_to(before: [u8], after: [u8], lent: [Block?], at: Int) {
+  require same_blocks(before, after)
+  decreases at
+
+  claim bay_start(after, lent, at) == bay_start(before, lent, at)
+  claim block_bytes(after, at) == block_bytes(before, at)
+
+  if at > 0 { same_up_to(before, after, lent, at - 1) }
+}
+
+// With nothing pinned, the whole of memory is one bay.
+pub proof fn one_bay(memory: [u8], lent: [Block?], spared: Int) {
+  require every at in 0..memory.size { at == spared or not is_pinned(memory, lent, at) }
+
+  claim every at in 0..=min(spared, memory.size) { bay_start(memory, lent, at) == 0 }
+  claim block_bytes(memory, 0) == 0
 }
 
 // If no block before this one is lent, packing takes it to the start of the free space before it.

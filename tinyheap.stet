@@ -160,20 +160,7 @@ pub fn TinyHeap.resize<capacity>(edit self, edit block: Block, size: Size) fails
     every at in 0..capacity { at == from or at == block.offset or @same_block(was, at) }
   }
 
-  // It stays where it is if it can. Failing that, it slides to the start of the free space before
-  // it, and failing that, it takes the lowest place that fits.
-  claim if is_fair and succeeds {
-    if was.has_room_without(from, from, size) {
-      block.offset == from
-    } else if any at in 0..from {
-      was.is_free(at, from) and was.has_room_without(from, at, size)
-    } {
-      was.is_free(block.offset, from) and not was.is_free(block.offset - 1, from)
-    } else {
-      was.has_room(block.offset, size)
-        and every at in 0..block.offset { not was.has_room(at, size) }
-    }
-  }
+  claim if is_fair and succeeds { was.resizes_to(from, block.offset, size) }
 
   claim never panics except [header.wrong_heap]
   claim before header.wrong_heap() { not is_fair }
@@ -344,8 +331,85 @@ pub fn TinyHeap.resize_making_room<capacity>(
   size: Size,
   edit lent: [Block?],
 ) fails NoRoom {
+  spec was = old self
+  spec from = old block.offset
+  spec is_fair = was.can_lend(old lent) and was.is_pinned(old lent, from)
+  spec fits_as_is = any at in 0..capacity { was.has_room_without(from, at, size) }
+  spec fits_in_own_bay = loans.own_bay_has_room(was.memory, old lent, from, size)
+  spec bay_end = loans.lowest_bay_end(was.memory, old lent, size)
+
+  // The block keeps its contents, leaves nothing behind, and harms no other.
+  claim if is_fair {
+    @kept_lent(lent, was, old lent) and @is_pinned(lent, block.offset)
+  }
+
+  claim if is_fair and succeeds {
+    format.is_resized(was.contents(from), @contents(block.offset), size)
+  }
+
+  claim if is_fair and block.offset != from {
+    not @is_pinned(lent, from) and not was.is_pinned(old lent, block.offset)
+  }
+
+  claim if is_fair {
+    every at in 0..capacity {
+      at == from or at == block.offset or @same_pinned(lent, was, old lent, at)
+    }
+  }
+
+  // It's refused only if no bay will do, and then nothing changes.
+  claim if is_fair {
+    fails == (not fits_as_is and not fits_in_own_bay and bay_end is none)
+  }
+
+  claim if is_fair and fails {
+    block.offset == from
+      and identical(lent, old lent)
+      and every at in 0..capacity { @same_block(was, at) }
+  }
+
+  claim if is_fair
+      and fails
+      and every at in 0..capacity { at == from or not was.is_pinned(old lent, at) } {
+    was.free_bytes() < loans.growth(was.memory, from, size)
+  }
+
+  // It packs nothing if the block fits as things are. Failing that, it packs just the block's own
+  // bay, and failing that, just the lowest other bay that will do.
+  claim if is_fair and succeeds and fits_as_is {
+    identical(lent, old lent) and was.resizes_to(from, block.offset, size)
+  }
+
+  claim if is_fair and not fits_as_is and fits_in_own_bay {
+    loans.packs_around(was.memory, old lent, lent, from, size)
+      and block.offset == loans.packed_end(was.memory, old lent, from)
+  }
+
+  claim if is_fair and not fits_as_is and not fits_in_own_bay and bay_end is some(end) {
+    not (from <= end <= loans.own_bay_end(was.memory, old lent, from))
+      and loans.packs(was.memory, old lent, lent, loans.bay_start(was.memory, old lent, end), end)
+      and block.offset == loans.packed_end(was.memory, old lent, end)
+  }
+
+  claim never panics except [header.wrong_heap]
+  claim before header.wrong_heap() { not is_fair }
+
   @resize(edit block, size) catch refusal {
-    offset = bays.resize(edit @memory, edit lent, block.offset, size) else fail refusal
+    spec searched = @memory
+    proof if is_fair {
+      loans.same_blocks_make_same_bays(was.memory, searched, lent, size)
+    }
+
+    proof if is_fair and every at in 0..capacity { at == from or not was.is_pinned(lent, at) } {
+      loans.one_bay(was.memory, lent, from)
+    }
+
+    resized = bays.resize(edit @memory, edit lent, block.offset, size)
+    proof if is_fair {
+      loans.same_blocks_resize_the_same(was.memory, searched, old lent, lent, from, size)
+    }
+
+    offset = resized else fail refusal
     @reset_search_start()
     block = handles.to(u16(offset))
   }
@@ -451,6 +515,19 @@ pub spec fn TinyHeap.has_room<capacity>(self, offset: Int, size: Int) -> Bool {
 // The same, if the block at `block` weren't there.
 pub spec fn TinyHeap.has_room_without<capacity>(self, block: Int, offset: Int, size: Int) -> Bool {
   layout.is_free_without(@memory, block, offset, offset + format.shortest_span(size))
+}
+
+// Whether `resize` would choose this place. A block stays where it is if it can. Failing that, it
+// slides to the start of the free space before it, and failing that, it takes the lowest place that
+// fits.
+pub spec fn TinyHeap.resizes_to<capacity>(self, from: Int, to: Int, size: Int) -> Bool {
+  if @has_room_without(from, from, size) {
+    to == from
+  } else if any at in 0..from { @is_free(at, from) and @has_room_without(from, at, size) } {
+    @is_free(to, from) and not @is_free(to - 1, from)
+  } else {
+    @has_room(to, size) and every at in 0..to { not @has_room(at, size) }
+  }
 }
 
 // Whether both heaps have a block here, with the same size and contents, or neither has one.

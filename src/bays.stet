@@ -7,8 +7,8 @@ import ./layout {
   is_block, is_boundary, is_one_hole, is_stretch, is_tiled, only_holes, same_regions_outside,
 }
 import ./loans {
-  bay_start, count_moved, is_bay_end, is_fair, is_pinned, bay_has_room, lowest_bay_end,
-  only_moves_lent, packed_end, packs,
+  bay_start, count_moved, is_bay_end, is_fair, is_pinned, bay_has_room, only_resizes,
+  own_bay_has_room, packs_around, lowest_bay_end, only_moves_lent, packed_end, packs,
 }
 import ./rooms { Room }
 
@@ -125,25 +125,149 @@ pub fn make_room(edit memory: [u8], edit lent: [Block?], size: Size) -> Room? {
 pub fn resize(edit memory: [u8], edit lent: [Block?], block: Size, size: Size) -> Size? {
   require memory.size <= header.max_memory
 
+  spec before = old memory
+  spec was_lent = old lent
+  spec is_valid = is_fair(before, was_lent) and is_pinned(before, was_lent, block)
+  spec stays = own_bay_has_room(before, was_lent, block, size)
+  spec other_end = lowest_bay_end(before, was_lent, size)
+
   claim if result is some(offset) { offset < memory.size }
+  claim if result is none { memory == before and identical(lent, was_lent) }
+  claim if is_valid { (result is none) == (not stays and other_end is none) }
+  claim if is_valid and result is some(offset) {
+    only_resizes(before, was_lent, memory, lent, block, offset, size)
+  }
+
+  claim if is_valid and stays {
+    result == packed_end(before, was_lent, block)
+      and packs_around(before, was_lent, lent, block, size)
+  }
+
+  claim if is_valid and not stays and other_end is some(end) {
+    result == packed_end(before, was_lent, end)
+      and packs(before, was_lent, lent, bay_start(before, was_lent, end), end)
+      and end != block
+      and end != loans.own_bay_end(before, was_lent, block)
+  }
+
+  claim before header.wrong_heap() { not is_valid }
 
   // To the table the block looks pinned, so its own bay is the two on either side of it.
   below = bay_before(memory, lent, block)
   above = bay_after(memory, lent, block)
-  room = Room { start: block - below.free, end: above.end }
+  proof if is_valid { loans.passing_a_region(memory, lent, block) }
+  prove if is_valid { above.end == loans.own_bay_end(memory, lent, block) }
   if header.span_for(size) <= below.free + (above.start - block) + above.free {
-    _ = pack(edit memory, edit lent, below.start, above.end)
-    followers = Room { start: above.start, end: above.end - above.free }
-    rooms.move_with_followers(edit memory, block, followers, room, size)
-    handles.shift(edit lent, followers, room.start + header.span_for(size))
-    return room.start
+    return resize_between(edit memory, edit lent, below, above, size)
   }
 
   // Neither of those two has enough, so this finds another.
   distant = try make_room(edit memory, edit lent, size)
-  rooms.move_block(edit memory, block, distant, size)
-  rooms.vacate(edit memory, block)
+  move_away(edit memory, lent, block, distant, size)
   distant.start
+}
+
+// Packs the bays on either side of a block as one, with the block at a new size, and returns its
+// new offset.
+fn resize_between(
+  edit memory: [u8],
+  edit lent: [Block?],
+  below: Bay,
+  above: Bay,
+  size: Size,
+) -> Size {
+  require below.end <= above.start, above.end <= memory.size <= header.max_memory
+  require header.span_for(size) <= below.free + (above.start - below.end) + above.free
+
+  spec before = old memory
+  spec was_lent = old lent
+  spec is_valid = is_fair(before, was_lent)
+    and describes(below, before, was_lent)
+    and describes(above, before, was_lent)
+    and above.start == end_of(before, below.end)
+
+  claim result == below.end - below.free
+  claim if is_valid {
+    only_resizes(before, was_lent, memory, lent, below.end, result, size)
+  }
+
+  claim if is_valid { packs_around(before, was_lent, lent, below.end, size) }
+  claim before header.wrong_heap() { not is_valid }
+
+  proof if is_valid {
+    loans.passing_a_region(memory, lent, below.end)
+    loans.within_a_bay(memory, lent, below.start, below.end)
+    loans.within_a_bay(memory, lent, above.start, above.end)
+  }
+
+  prove if is_valid { above.end == loans.own_bay_end(memory, lent, below.end) }
+  _ = pack(edit memory, edit lent, below.start, above.end)
+  room = Room { start: below.end - below.free, end: above.end }
+  followers = Room { start: above.start, end: above.end - above.free }
+  prove if is_valid {
+    only_holes(memory, room.start, below.end) and only_holes(memory, followers.end, room.end)
+  }
+
+  move_with_followers(edit memory, edit lent, below.end, followers, room, size)
+  room.start
+}
+
+fn move_with_followers(
+  edit memory: [u8],
+  edit lent: [Block?],
+  block: Size,
+  followers: Room,
+  room: Room,
+  size: Size,
+) {
+  require followers.end <= room.end <= memory.size <= header.max_memory
+  require header.span_for(size) + (followers.end - followers.start) <= room.end - room.start
+
+  spec before = old memory
+  spec was_lent = old lent
+  spec is_valid = is_fair(before, was_lent)
+    and is_pinned(before, was_lent, block)
+    and end_of(before, block) == followers.start
+    and only_holes(before, room.start, block)
+    and only_holes(before, followers.end, room.end)
+    and every at in followers.start..followers.end { not is_pinned(before, was_lent, at) }
+
+  claim if is_valid {
+    only_resizes(before, was_lent, memory, lent, block, room.start, size)
+  }
+
+  claim every slot in 0..lent.size {
+    from = offset_at(was_lent, slot)
+    offset_at(lent, slot)
+      == if followers.start <= from < followers.end {
+        room.start + header.span_for(size) + (from - followers.start)
+      } else {
+        from
+      }
+  }
+
+  claim before header.wrong_heap() { not is_valid }
+
+  rooms.move_with_followers(edit memory, block, followers, room, size)
+  handles.shift(edit lent, followers, room.start + header.span_for(size))
+}
+
+// Gives a block a new size in a hole, and makes a hole of its old place.
+fn move_away(edit memory: [u8], lent: [Block?], block: Size, room: Room, size: Size) {
+  require room.end <= memory.size <= header.max_memory, room.fits(size)
+
+  spec is_valid = is_fair(old memory, lent)
+    and is_pinned(old memory, lent, block)
+    and only_holes(old memory, room.start, room.end)
+
+  claim if is_valid {
+    only_resizes(old memory, lent, memory, lent, block, room.start, size)
+  }
+
+  claim before header.wrong_heap() { not is_valid }
+
+  rooms.move_block(edit memory, block, room, size)
+  rooms.vacate(edit memory, block)
 }
 
 fn lowest_bay(memory: [u8], lent: [Block?], size: Size) -> Bay? {
@@ -169,10 +293,15 @@ fn lowest_bay(memory: [u8], lent: [Block?], size: Size) -> Bay? {
 }
 
 fn bay_before(memory: [u8], lent: [Block?], pinned: Size) -> Bay {
+  spec is_valid = is_tiled(memory) and is_pinned(memory, lent, pinned)
+
   claim result.end == pinned
+  claim if is_valid { describes(result, memory, lent) }
+  claim before header.wrong_heap() { not is_valid }
 
   var bay = bay_from(memory, lent, 0)
   while bay.end < pinned {
+    invariant if is_valid { bay.end <= pinned and describes(bay, memory, lent) }
     decreases pinned - bay.end
 
     bay = bay_after(memory, lent, bay.end)

@@ -34,6 +34,12 @@ fn offset_in(slot: Block?) -> Int {
 pub fn shift(edit lent: [Block?], stretch: Room, to: Size) {
   require to + (stretch.end - stretch.start) <= header.max_memory
 
+  claim every slot in 0..lent.size {
+    from = offset_at(old lent, slot)
+    offset_at(lent, slot)
+      == if stretch.start <= from < stretch.end { to + (from - stretch.start) } else { from }
+  }
+
   for edit slot in lent {
     if edit slot is some(block) and stretch.start <= block.offset < stretch.end {
       block.offset = u16(to + (block.offset - stretch.start))

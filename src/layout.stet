@@ -94,6 +94,27 @@ pub spec fn same_regions_outside(before: [u8], after: [u8], start: Int, end: Int
   }
 }
 
+// Whether the bytes that were in from..end are now at `to`.
+pub spec fn is_copy(before: [u8], after: [u8], from: Int, end: Int, to: Int) -> Bool {
+  0 <= from <= end <= before.size
+    and 0 <= to
+    and to + (end - from) <= after.size
+    and after[to..to + (end - from)] == before[from..end]
+}
+
+// Whether just the blocks that were in from..end are now at `to`, with the same contents.
+pub spec fn moves_blocks(before: [u8], after: [u8], from: Int, end: Int, to: Int) -> Bool {
+  (every at in from..end {
+    if is_block(before, at) {
+      is_block(after, to + (at - from))
+        and contents(after, to + (at - from)) == contents(before, at)
+    }
+  })
+    and every at in to..to + (end - from) {
+      if is_block(after, at) { is_block(before, from + (at - to)) }
+    }
+}
+
 // A region ends at a boundary, and has none inside it.
 pub proof fn next_boundary(memory: [u8], at: Int) {
   about is_boundary(memory, at), end_of(memory, at)
@@ -153,8 +174,8 @@ pub proof fn no_room_by_sliding(memory: [u8], block: Int, span: Int) {
   }
 }
 
-// Every change to the layout writes one or two regions over a stretch. That leaves memory tiled,
-// and each region outside the stretch as it was.
+// Nearly every change to the layout writes one or two regions over a stretch. That leaves memory
+// tiled, and each region outside the stretch as it was.
 pub proof fn rewriting_a_stretch(before: [u8], after: [u8], start: Int, end: Int) {
   require is_stretch(before, start, end), same_outside(before, after, start, end)
   require end_of(after, start) == end or end_of(after, end_of(after, start)) == end
@@ -169,6 +190,38 @@ pub proof fn rewriting_a_stretch(before: [u8], after: [u8], start: Int, end: Int
   }
 
   same_walk(before, after, 0, start)
+  same_walk(before, after, end, before.size)
+}
+
+// The other change writes one region, then a copy of the regions in from..from_end, and perhaps one
+// more.
+pub proof fn rewriting_around_a_copy(
+  before: [u8],
+  after: [u8],
+  start: Int,
+  end: Int,
+  from: Int,
+  from_end: Int,
+) {
+  spec to = end_of(after, start)
+  spec to_end = to + (from_end - from)
+
+  require is_stretch(before, start, end), same_outside(before, after, start, end)
+  require is_stretch(before, from, from_end),
+    to_end <= end,
+    is_copy(before, after, from, from_end, to)
+  require to_end == end or end_of(after, to_end) == end
+
+  claim is_stretch(after, start, end) and is_boundary(after, to_end)
+  claim moves_blocks(before, after, from, from_end, to)
+  claim same_regions_outside(before, after, start, end)
+
+  prove every at in 0..before.size {
+    if is_boundary(before, at) and not (start <= at < end) { reads_the_same(before, after, at) }
+  }
+
+  same_walk(before, after, 0, start)
+  copied_walk(before, after, from, from_end, to)
   same_walk(before, after, end, before.size)
 }
 
@@ -203,6 +256,29 @@ proof fn same_walk(before: [u8], after: [u8], from: Int, to: Int) {
   claim every at in from..=to { is_boundary(after, at) == is_boundary(before, at) }
 
   if from < to { same_walk(before, after, end_of(before, from), to) }
+}
+
+proof fn copied_walk(before: [u8], after: [u8], from: Int, end: Int, to: Int) {
+  require is_boundary(before, from), is_boundary(before, end), is_boundary(after, to)
+  require is_copy(before, after, from, end, to)
+  decreases end - from
+
+  claim is_boundary(after, to + (end - from)) and moves_blocks(before, after, from, end, to)
+
+  if from < end {
+    next = end_of(before, from)
+    prove next <= end
+    copied_region(before, after, from, to)
+    copied_walk(before, after, next, end, to + (next - from))
+  }
+}
+
+proof fn copied_region(before: [u8], after: [u8], from: Int, to: Int) {
+  require is_copy(before, after, from, end_of(before, from), to)
+
+  claim has_hole_tag(after, to) == has_hole_tag(before, from)
+  claim end_of(after, to) == to + (end_of(before, from) - from)
+  claim contents(after, to) == contents(before, from)
 }
 
 spec fn reads_the_same(before: [u8], after: [u8], at: Int) -> Bool {

@@ -1,6 +1,6 @@
 // What a table of lent handles means for a heap's memory, for claims to use. None of this is
 // compiled.
-import ./format { contents, end_of, shortest_span }
+import ./format { contents, end_of, is_resized, shortest_span }
 import ./handles { Block, offset_at }
 import ./layout { is_block, is_boundary, is_free, is_tiled, same_block, same_blocks }
 
@@ -48,6 +48,26 @@ pub spec fn only_moves_lent(before: [u8], was_lent: [Block?], after: [u8], lent:
     and every at in 0..before.size { same_pinned(before, was_lent, after, lent, at) }
 }
 
+// Whether a change moved lent blocks, took the block at `from` to `to` with a new size, and did no
+// more. That block isn't in the table.
+pub spec fn only_resizes(
+  before: [u8],
+  was_lent: [Block?],
+  after: [u8],
+  lent: [Block?],
+  from: Int,
+  to: Int,
+  size: Int,
+) -> Bool {
+  keeps_lent(before, was_lent, after, lent)
+    and is_pinned(after, lent, to)
+    and is_resized(contents(before, from), contents(after, to), size)
+    and (to == from or not (is_pinned(after, lent, from) or is_pinned(before, was_lent, to)))
+    and every at in 0..before.size {
+      at == from or at == to or same_pinned(before, was_lent, after, lent, at)
+    }
+}
+
 // How many bytes the blocks that start before `end` take, with their headers.
 pub spec fn block_bytes(memory: [u8], end: Int) -> Int {
   opaque
@@ -60,6 +80,8 @@ pub spec fn block_bytes(memory: [u8], end: Int) -> Int {
 // Where the last pinned block that starts before `at` ends, or 0 if there's none.
 pub spec fn bay_start(memory: [u8], lent: [Block?], at: Int) -> Int {
   opaque
+
+  claim result >= 0
 
   if at <= 0 { return 0 }
   if is_pinned(memory, lent, at - 1) {
@@ -107,6 +129,60 @@ pub spec fn packs(before: [u8], was_lent: [Block?], lent: [Block?], start: Int, 
   }
 }
 
+// Where a block's bay ends, if the block counts as lent.
+pub spec fn own_bay_end(memory: [u8], lent: [Block?], block: Int) -> Int {
+  opaque
+
+  decreases memory.size - block
+
+  claim if block < memory.size {
+    block < result <= memory.size and is_bay_end(memory, lent, result)
+  }
+
+  claim every at in block + 1..result { not is_pinned(memory, lent, at) }
+
+  if block + 1 >= memory.size or is_pinned(memory, lent, block + 1) { return block + 1 }
+  own_bay_end(memory, lent, block + 1)
+}
+
+// How many more bytes a block would take at this size, with any longer header.
+pub spec fn growth(memory: [u8], block: Int, size: Int) -> Int {
+  shortest_span(size) - (end_of(memory, block) - block)
+}
+
+// Whether the free bytes of a block's own bay cover its growth.
+pub spec fn own_bay_has_room(memory: [u8], lent: [Block?], block: Int, size: Int) -> Bool {
+  (start, end) = (bay_start(memory, lent, block), own_bay_end(memory, lent, block))
+  growth(memory, block, size)
+    <= end - start - (block_bytes(memory, end) - block_bytes(memory, start))
+}
+
+// Whether the handles in a block's own bay have gone to where packing puts them, with the block at
+// this size, and no other has changed.
+pub spec fn packs_around(
+  before: [u8],
+  was_lent: [Block?],
+  lent: [Block?],
+  block: Int,
+  size: Int,
+) -> Bool {
+  opaque
+
+  (start, end) = (bay_start(before, was_lent, block), own_bay_end(before, was_lent, block))
+  lent.size == was_lent.size and every slot in 0..lent.size {
+    from = offset_at(was_lent, slot)
+    packed = start + block_bytes(before, from) - block_bytes(before, start)
+    offset_at(lent, slot)
+      == if from < start or from >= end {
+        from
+      } else if from < block {
+        packed
+      } else {
+        packed + growth(before, block, size)
+      }
+  }
+}
+
 pub spec fn count_moved(was_lent: [Block?], lent: [Block?]) -> Int {
   range_list(0, lent.size).count(slot => offset_at(lent, slot) != offset_at(was_lent, slot))
 }
@@ -146,6 +222,33 @@ pub proof fn same_blocks_make_same_bays(before: [u8], after: [u8], lent: [Block?
   claim lowest_bay_end(after, lent, size) == lowest_bay_end(before, lent, size)
 }
 
+// So a resize that follows it has the same choices, and gives the table the same offsets.
+pub proof fn same_blocks_resize_the_same(
+  before: [u8],
+  after: [u8],
+  was_lent: [Block?],
+  lent: [Block?],
+  block: Int,
+  size: Int,
+) {
+  require same_blocks(before, after), is_block(before, block)
+
+  claim own_bay_end(after, was_lent, block) == own_bay_end(before, was_lent, block)
+  claim own_bay_has_room(after, was_lent, block, size)
+    == own_bay_has_room(before, was_lent, block, size)
+  claim if packs_around(after, was_lent, lent, block, size) {
+    packs_around(before, was_lent, lent, block, size)
+  }
+
+  claim if lowest_bay_end(before, was_lent, size) is some(end)
+      and packs(after, was_lent, lent, bay_start(after, was_lent, end), end) {
+    packs(before, was_lent, lent, bay_start(before, was_lent, end), end)
+  }
+
+  same_blocks_make_same_bays(before, after, was_lent, size)
+  same_up_to(before, after, was_lent, bay_start(before, was_lent, block))
+}
+
 proof fn same_up_to(before: [u8], after: [u8], lent: [Block?], at: Int) {
   require same_blocks(before, after)
   decreases at
@@ -162,6 +265,26 @@ pub proof fn one_bay(memory: [u8], lent: [Block?], spared: Int) {
 
   claim every at in 0..=min(spared, memory.size) { bay_start(memory, lent, at) == 0 }
   claim block_bytes(memory, 0) == 0
+}
+
+// Between two boundaries with no pinned block between them, the bay is the same, and the blocks
+// take no more bytes than there are.
+pub proof fn within_a_bay(memory: [u8], lent: [Block?], start: Int, end: Int) {
+  require is_boundary(memory, start), is_boundary(memory, end), start <= end <= memory.size
+  require every at in start..end { not is_pinned(memory, lent, at) }
+  decreases end - start
+
+  claim every at in start..=end {
+    if is_boundary(memory, at) {
+      bay_start(memory, lent, at) == bay_start(memory, lent, start)
+        and 0 <= block_bytes(memory, at) - block_bytes(memory, start) <= at - start
+    }
+  }
+
+  if start < end {
+    passing_a_region(memory, lent, start)
+    within_a_bay(memory, lent, end_of(memory, start), end)
+  }
 }
 
 // If no block before this one is lent, packing takes it to the start of the free space before it.

@@ -3,7 +3,7 @@ import ./format { contents, end_of, has_hole_tag, is_resized, same_outside, shor
 import ./header
 import ./layout {
   is_block, is_free, is_free_without, is_hole, is_merged, is_one_hole, is_stretch, is_tiled,
-  only_blocks, only_holes, same_blocks, same_regions_outside,
+  only_blocks, only_holes, moves_blocks, same_blocks, same_regions_outside,
 }
 
 // A stretch of memory that a block may take. It starts and ends where a block or a hole does.
@@ -287,6 +287,32 @@ pub fn move_with_followers(
   require followers.end <= room.end <= memory.size <= header.max_memory
   require header.span_for(size) + (followers.end - followers.start) <= room.end - room.start
 
+  spec block_end = room.start + shortest_span(size)
+  spec last_end = block_end + (followers.end - followers.start)
+  spec is_valid = is_stretch(old memory, room.start, room.end)
+    and is_stretch(old memory, followers.start, followers.end)
+    and is_block(old memory, block)
+    and end_of(old memory, block) == followers.start
+
+  claim if is_valid {
+    is_tiled(memory) and is_block(memory, room.start) and end_of(memory, room.start) == block_end
+  }
+
+  claim if is_valid {
+    is_resized(contents(old memory, block), contents(memory, room.start), size)
+  }
+
+  claim if is_valid {
+    moves_blocks(old memory, memory, followers.start, followers.end, block_end)
+  }
+
+  claim if is_valid { is_one_hole(memory, last_end, room.end) }
+  claim if is_valid {
+    same_regions_outside(old memory, memory, room.start, room.end)
+  }
+
+  claim before header.wrong_heap() { not is_valid }
+
   to = room.start + header.span_for(size)
   length = followers.end - followers.start
 
@@ -296,6 +322,17 @@ pub fn move_with_followers(
   if to < followers.start { memory.copy_items(followers.start, to, length) }
   if to + length < room.end {
     header.write_hole(edit memory, to + length, room.end - to - length)
+  }
+
+  proof if is_valid {
+    layout.rewriting_around_a_copy(
+      old memory,
+      memory,
+      room.start,
+      room.end,
+      followers.start,
+      followers.end,
+    )
   }
 }
 

@@ -33,7 +33,8 @@ fn use_every_call<capacity>(size: Size, new_size: Size) -> Bool fails NoRoom {
   heap.audit().any(region => region.span == heap.usage().free_bytes)
 }
 
-// Something that a user can do. An `index` picks one of the handles that they hold.
+// Something that a user can do. An `index` picks one of the handles that they hold outside the
+// table. They can build any table by adding and removing its last slot.
 pub type Call =
   | allocate(Size)
   | free(Size)
@@ -41,6 +42,12 @@ pub type Call =
   | write(Size, List<u8>)
   | look_at(Size)
   | audit
+  | add_slot(Size)
+  | remove_slot
+  | pack
+  | pack_one(Size)
+  | allocate_making_room(Size)
+  | resize_making_room(Size, Size)
 
 // Makes any calls on an empty heap, frees everything, and returns whether `size` can be allocated.
 fn whole_life<capacity>(take heap: TinyHeap<capacity>, calls: [Call], size: Size) -> Bool {
@@ -51,58 +58,110 @@ fn whole_life<capacity>(take heap: TinyHeap<capacity>, calls: [Call], size: Size
   claim before header.wrong_heap() { not (old heap).is_valid() }
   claim terminates
 
-  var handles = List<Block>()
+  var handles = List<Block>(), lent = List<Block?>()
   for call in calls {
     // This is why each handle is still good, and why no block is left once they're all freed.
-    invariant are_all_handles(handles, heap)
+    invariant are_all_handles(handles, lent, heap)
 
-    make_call(edit heap, edit handles, call) catch NoRoom { .. } {}
+    make_call(edit heap, edit handles, edit lent, call) catch NoRoom { .. } {}
   }
 
-  while not handles.is_empty() { free_one(edit heap, edit handles, 0) }
+  while not lent.is_empty() { remove_slot(heap, edit handles, edit lent) }
+  while not handles.is_empty() { free_one(edit heap, edit handles, lent, 0) }
 
   prove heap.has_room(0, size) == (shortest_span(size) <= capacity)
   _ = heap.allocate(size) catch NoRoom { .. } { return false }
   true
 }
 
-fn make_call<capacity>(edit heap: TinyHeap<capacity>, edit handles: List<Block>, call: Call)
-    fails NoRoom {
-  proved require are_all_handles(handles, heap)
+fn make_call<capacity>(
+  edit heap: TinyHeap<capacity>,
+  edit handles: List<Block>,
+  edit lent: List<Block?>,
+  call: Call,
+) fails NoRoom {
+  proved require are_all_handles(handles, lent, heap)
 
-  claim are_all_handles(handles, heap) and handles.size <= old handles.size + 1
-  claim before header.wrong_heap() { not are_all_handles(old handles, old heap) }
+  claim are_all_handles(handles, lent, heap)
+    and handles.size + lent.size <= old handles.size + old lent.size + 1
+  claim before header.wrong_heap() { not are_all_handles(old handles, old lent, old heap) }
 
   match call {
     :allocate(size) => handles.push(heap.allocate(size))
-    :free(index) => if index < handles.size { free_one(edit heap, edit handles, index) }
+    :free(index) => if index < handles.size { free_one(edit heap, edit handles, lent, index) }
     :resize(index, size) => if index < handles.size { heap.resize(edit handles[index], size) }
     :write(index, bytes) => if index < handles.size { overwrite(edit heap, handles[index], bytes) }
     :look_at(index) => if index < handles.size { _ = read_contents(heap, handles[index]) }
     :audit => _ = (list_audit(heap), heap.usage())
+    :add_slot(index) => add_slot(heap, edit handles, edit lent, index)
+    :remove_slot => if not lent.is_empty() { remove_slot(heap, edit handles, edit lent) }
+    :pack => _ = heap.pack(edit lent)
+    :pack_one(index) => if index < handles.size { _ = heap.pack_one(edit handles[index]) }
+    :allocate_making_room(size) => handles.push(heap.allocate_making_room(size, edit lent))
+    :resize_making_room(index, size) => if index < handles.size {
+      heap.resize_making_room(edit handles[index], size, edit lent)
+    }
   }
 }
 
-fn free_one<capacity>(edit heap: TinyHeap<capacity>, edit handles: List<Block>, index: Size) {
+fn free_one<capacity>(
+  edit heap: TinyHeap<capacity>,
+  edit handles: List<Block>,
+  lent: [Block?],
+  index: Size,
+) {
   require index < handles.size
-  proved require are_all_handles(handles, heap)
+  proved require are_all_handles(handles, lent, heap)
 
-  claim are_all_handles(handles, heap)
+  claim are_all_handles(handles, lent, heap)
   claim handles.size == old handles.size - 1
-  claim before header.wrong_heap() { not are_all_handles(old handles, old heap) }
+  claim before header.wrong_heap() { not are_all_handles(old handles, lent, old heap) }
 
   heap.free(handles.remove(index))
 }
 
-// Whether a heap is valid, and these handles and its blocks match one to one.
-spec fn are_all_handles<capacity>(handles: [Block], heap: TinyHeap<capacity>) -> Bool {
-  heap.is_valid()
-    and (every handle in handles { heap.owns(handle) })
+// The new slot is empty unless the index picks a handle.
+fn add_slot<capacity>(
+  heap: TinyHeap<capacity>,
+  edit handles: List<Block>,
+  edit lent: List<Block?>,
+  index: Size,
+) {
+  proved require are_all_handles(handles, lent, heap)
+
+  claim are_all_handles(handles, lent, heap)
+  claim lent.size == old lent.size + 1 and handles.size <= old handles.size
+
+  lent.push(if index < handles.size { handles.remove(index) } else { none })
+}
+
+fn remove_slot<capacity>(
+  heap: TinyHeap<capacity>,
+  edit handles: List<Block>,
+  edit lent: List<Block?>,
+) {
+  require not lent.is_empty()
+  proved require are_all_handles(handles, lent, heap)
+
+  claim are_all_handles(handles, lent, heap)
+  claim lent.size == old lent.size - 1 and handles.size <= old handles.size + 1
+
+  if lent.remove(lent.size - 1) is some(handle) { handles.push(handle) }
+}
+
+// Whether a heap is valid, and its blocks match the handles in and out of the table one to one.
+spec fn are_all_handles<capacity>(
+  handles: [Block],
+  lent: [Block?],
+  heap: TinyHeap<capacity>,
+) -> Bool {
+  heap.can_lend(lent)
+    and (every handle in handles { heap.is_pinned(lent, handle.offset) })
     and (every j in 0..handles.size {
       every i in 0..j { handles[i].offset != handles[j].offset }
     })
     and every at in 0..capacity {
-      if heap.has_block(at) {
+      if heap.is_pinned(lent, at) {
         any handle in handles { handle.offset == at }
       }
     }

@@ -433,6 +433,7 @@ pub fn TinyHeap.audit<capacity>(self) -> Audit {
 pub fn TinyHeap.usage<capacity>(self) -> Usage {
   claim result.content_bytes + result.header_bytes + result.free_bytes == capacity
   claim if @is_valid() { audit.counts_blocks(result, @memory, capacity) }
+  claim if @is_valid() { result.free_bytes == @free_bytes() }
 
   // The sizes up to the largest allocation are just those that `allocate` would accept.
   claim if @is_valid() {

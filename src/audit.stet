@@ -2,6 +2,7 @@
 import ./format { contents, end_of, header_end, shortest_span }
 import ./header
 import ./layout { is_block, is_free, is_stretch, is_tiled }
+import ./loans { block_bytes }
 import ./rooms
 
 // A block comes with the size of its contents.
@@ -85,6 +86,12 @@ pub fn usage(memory: [u8]) -> Usage {
   claim result.content_bytes + result.header_bytes + result.free_bytes == memory.size
   claim if is_tiled(memory) { counts_blocks(result, memory, memory.size) }
   claim if is_tiled(memory) {
+    result.free_bytes == memory.size - block_bytes(memory, memory.size)
+  } by {
+    block_bytes_add_up(memory, memory.size)
+  }
+
+  claim if is_tiled(memory) {
     every size: Size {
       (result.largest_allocation is some(largest) and size <= largest)
         == any at in 0..memory.size { is_free(memory, at, at + shortest_span(size)) }
@@ -152,4 +159,16 @@ proof fn region_adds_its_block(region: Region, memory: [u8]) {
   prove every end in region.offset + 1..=region.offset + region.span {
     blocks_before(memory, end) == blocks_before(memory, region.offset + 1)
   }
+}
+
+proof fn block_bytes_add_up(memory: [u8], end: Int) {
+  require is_tiled(memory), end <= memory.size
+  decreases end
+
+  spec blocks = blocks_before(memory, end)
+
+  claim block_bytes(memory, end)
+    == blocks.sum(at => contents(memory, at).size) + blocks.sum(at => header_end(memory, at) - at)
+
+  if end > 0 { block_bytes_add_up(memory, end - 1) }
 }

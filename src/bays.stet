@@ -7,8 +7,8 @@ import ./layout {
   is_block, is_boundary, is_one_hole, is_stretch, is_tiled, only_holes, same_regions_outside,
 }
 import ./loans {
-  bay_start, count_moved, is_bay_end, is_fair, is_pinned, bay_has_room, only_resizes,
-  own_bay_has_room, packs_around, lowest_bay_end, only_moves_lent, packed_end, packs,
+  bay_has_room, bay_start, count_moved, is_bay_end, is_fair, is_pinned, lowest_bay_end,
+  only_moves_lent, only_resizes, own_bay_has_room, packed_end, packs, packs_around,
 }
 import ./rooms { Room }
 
@@ -41,6 +41,8 @@ pub fn pack(edit memory: [u8], edit lent: [Block?], start: Size, end: Size) -> S
   // The free bytes that have been passed in this bay are one hole, from `next` to `at`.
   var next = start, at = start, moved = 0
   while at < end {
+    // Nothing from `at` on has changed, so the walk reads the old layout. A handle only ever goes
+    // down, so one that's been updated is never taken for a later block's.
     invariant start <= next <= at <= memory.size and moved <= at
     invariant if is_valid {
       at <= end and is_boundary(before, at) and next == packed_end(before, was_lent, at)
@@ -72,16 +74,29 @@ pub fn pack(edit memory: [u8], edit lent: [Block?], start: Size, end: Size) -> S
     decreases memory.size - at
 
     proof if is_valid { loans.passing_a_region(before, was_lent, at) }
+    spec memory_so_far = memory
+    spec lent_so_far = lent
     if header.is_hole(memory, at) {
       at += header.hole_span(memory, at)
       rooms.merge_holes(edit memory, Room { start: next, end: at })
+
+      // Citing this keeps this proof quick.
+      proof if is_valid {
+        loans.moving_more(before, was_lent, memory_so_far, lent, memory, lent)
+      }
+
       continue
     }
 
     span = header.block_span(memory, at)
     if next < at and handles.find(lent, at) is some(slot) {
-      rooms.slide_down(edit memory, at, next)
-      lent[slot] = handles.to(u16(next))
+      slide_down(edit memory, edit lent, slot, at, next)
+
+      // So does citing it here.
+      proof if is_valid {
+        loans.moving_more(before, was_lent, memory_so_far, lent_so_far, memory, lent)
+      }
+
       moved += 1
       next += span
     } else {
@@ -92,6 +107,33 @@ pub fn pack(edit memory: [u8], edit lent: [Block?], start: Size, end: Size) -> S
   }
 
   moved
+}
+
+// Does what `rooms.slide_down` does, and updates the block's handle, which is in this slot.
+fn slide_down(edit memory: [u8], edit lent: [Block?], slot: Size, block: Size, to: Size) {
+  require slot < lent.size, to < block < memory.size <= header.max_memory
+
+  spec before = old memory
+  spec was_lent = old lent
+  spec end = end_of(before, block)
+  spec is_valid = is_fair(before, was_lent)
+    and offset_at(was_lent, slot) == block
+    and only_holes(before, to, block)
+
+  claim every other in 0..lent.size {
+    offset_at(lent, other) == if other == slot { to } else { offset_at(was_lent, other) }
+  }
+
+  claim if is_valid { only_moves_lent(before, was_lent, memory, lent) }
+  claim if is_valid { is_one_hole(memory, to + (end - block), end) }
+  claim if is_valid {
+    same_outside(before, memory, to, end) and same_regions_outside(before, memory, to, end)
+  }
+
+  claim before header.wrong_heap() { not is_valid }
+
+  rooms.slide_down(edit memory, block, to)
+  lent[slot] = handles.to(u16(to))
 }
 
 // Packs the lowest bay whose free bytes would hold a block of this size, and returns its hole. If
@@ -156,7 +198,6 @@ pub fn resize(edit memory: [u8], edit lent: [Block?], block: Size, size: Size) -
   below = bay_before(memory, lent, block)
   above = bay_after(memory, lent, block)
   proof if is_valid { loans.passing_a_region(memory, lent, block) }
-  prove if is_valid { above.end == loans.own_bay_end(memory, lent, block) }
   if header.span_for(size) <= below.free + (above.start - block) + above.free {
     return resize_between(edit memory, edit lent, below, above, size)
   }
@@ -212,6 +253,7 @@ fn resize_between(
   room.start
 }
 
+// Does what `rooms.move_with_followers` does, and updates the followers' handles.
 fn move_with_followers(
   edit memory: [u8],
   edit lent: [Block?],

@@ -267,7 +267,6 @@ proof fn copied_walk(before: [u8], after: [u8], from: Int, end: Int, to: Int) {
 
   if from < end {
     next = end_of(before, from)
-    prove next <= end
     copied_region(before, after, from, to)
     copied_walk(before, after, next, end, to + (next - from))
   }

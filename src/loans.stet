@@ -187,6 +187,21 @@ pub spec fn count_moved(was_lent: [Block?], lent: [Block?]) -> Int {
   range_list(0, lent.size).count(slot => offset_at(lent, slot) != offset_at(was_lent, slot))
 }
 
+// Two changes that only move lent blocks make one such change.
+pub proof fn moving_more(
+  first: [u8],
+  first_lent: [Block?],
+  second: [u8],
+  second_lent: [Block?],
+  third: [u8],
+  third_lent: [Block?],
+) {
+  require second.size == first.size, only_moves_lent(first, first_lent, second, second_lent)
+  require only_moves_lent(second, second_lent, third, third_lent)
+
+  claim only_moves_lent(first, first_lent, third, third_lent)
+}
+
 // What passing one block or hole does to a bay's start and to the count of block bytes.
 pub proof fn passing_a_region(memory: [u8], lent: [Block?], at: Int) {
   require is_boundary(memory, at), at < memory.size
@@ -208,16 +223,9 @@ pub proof fn same_blocks_make_same_bays(before: [u8], after: [u8], lent: [Block?
   claim every at in 0..=before.size {
     bay_start(after, lent, at) == bay_start(before, lent, at)
       and block_bytes(after, at) == block_bytes(before, at)
-  } by {
-    same_up_to(before, after, lent, at)
   }
 
-  claim every at in 0..=before.size {
-    packed_end(after, lent, at) == packed_end(before, lent, at)
-  } by {
-    same_up_to(before, after, lent, at)
-    same_up_to(before, after, lent, bay_start(before, lent, at))
-  }
+  claim every at in 0..=before.size { packed_end(after, lent, at) == packed_end(before, lent, at) }
 
   claim lowest_bay_end(after, lent, size) == lowest_bay_end(before, lent, size)
 }
@@ -246,17 +254,6 @@ pub proof fn same_blocks_resize_the_same(
   }
 
   same_blocks_make_same_bays(before, after, was_lent, size)
-  same_up_to(before, after, was_lent, bay_start(before, was_lent, block))
-}
-
-proof fn same_up_to(before: [u8], after: [u8], lent: [Block?], at: Int) {
-  require same_blocks(before, after)
-  decreases at
-
-  claim bay_start(after, lent, at) == bay_start(before, lent, at)
-  claim block_bytes(after, at) == block_bytes(before, at)
-
-  if at > 0 { same_up_to(before, after, lent, at - 1) }
 }
 
 // With nothing pinned, the whole of memory is one bay.

@@ -40,8 +40,6 @@ pub fn best_search_start(memory: [u8]) -> Size {
 
   var at = 0
   while not header.is_hole(memory, at) and at + header.block_span(memory, at) < memory.size {
-    invariant at < memory.size and if is_tiled(memory) { only_blocks(memory, 0, at) }
-
     at += header.block_span(memory, at)
   }
 

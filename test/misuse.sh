@@ -53,4 +53,13 @@ refused borrow-conflict \
   'edit contents = heap.bytes(block)' 'heap.resize(edit block, 8)' 'contents[0] = 1'
 refused borrow-conflict 'for region in heap.audit() { _ = heap.allocate(region.span) }'
 
+# Lending can move a block, so contents can't be kept across it. Nor can a handle be resized while
+# it's in the table that's lent, where it would be updated twice.
+table='var lent: [Block?; 1] = [heap.allocate(1)]'
+check "$table" 'heap.resize_making_room(edit block, 8, edit lent)' || status=1
+refused borrow-conflict \
+  "$table" 'edit contents = heap.bytes(block)' '_ = heap.pack(edit lent)' 'contents[0] = 1'
+refused edit-overlap \
+  "$table" 'if edit lent[0] is some(own) { heap.resize_making_room(edit own, 8, edit lent) }'
+
 exit $status

@@ -39,6 +39,10 @@ demo/main.stet shows a block growing into both of its neighbors:
 | `bytes(block)` | Gives the block's contents, to read or change in place. |
 | `resize(edit block, size)` | Uses the hole after the block, then the one before it as well, and only then moves away. If it fails with `NoRoom`, the block is as it was. |
 | `free(block)` | Turns the block into a hole. A later search merges it with its neighbors. |
+| `pack(edit table)` | Packs every bay (see "Making room"), and returns how many blocks moved. It can't fail. |
+| `pack_one(edit block)` | The same, with just this handle lent. |
+| `allocate_making_room(size, edit table)` | Does what `allocate` would, and packs a bay if that finds no room. |
+| `resize_making_room(edit block, size, edit table)` | Does what `resize` would, and packs a bay if that finds no room. |
 | `audit()` | Goes through every block and hole in order, without storing them. |
 | `usage()` | Adds up the audit, and gives the largest size that could be allocated now. |
 
@@ -49,11 +53,74 @@ bytes and back. A `Block?` takes four bytes.
 There are two rules that the compiler doesn't check:
 
 - **Use a handle only with the heap that it came from.** Another heap may panic, or silently read,
-  overwrite or free its own blocks. Starting over with `heap = TinyHeap<2048>()` makes another heap,
-  so drop all the old handles when you do that.
-- **Free a block before its handle is dropped,** or it stays allocated for as long as the heap lasts.
-  A `NoRoom` that you don't catch drops your function's handles too. So if the heap outlives the
-  function, catch the failure and free them.
+  overwrite or free its own blocks. That goes for lent handles too, which may make it move a block
+  that's pinned. Starting over with `heap = TinyHeap<2048>()` makes another heap, so drop all the
+  old handles when you do that.
+- **Free a block before its handle is dropped,** or it stays allocated and pinned for as long as the
+  heap lasts. A `NoRoom` that you don't catch drops your function's handles too. So if the heap
+  outlives the function, catch the failure and free them.
+
+## Making room
+
+Holes scatter, so `allocate` and `resize` may refuse you while much of the heap is free. To let the
+heap move your blocks, *lend* it a table of their handles. That's a `[Block?]` of any length, in any
+order, and it may have empty slots. Each handle is updated in its own slot.
+
+Every other block is *pinned*, and doesn't move. The pinned blocks and the heap's ends divide it into
+*bays*. To *pack* a bay is to set its blocks end to end from its start, in their present order, so
+that its free bytes are one hole at its end.
+
+```stet
+import boards/tinyheap { Block, TinyHeap }
+
+// A handle can't be resized while it's in the table that's lent, so it leaves its slot for the call.
+// It has to go back after a refusal too, or it would be dropped.
+fn resize_slot(edit heap: TinyHeap<2048>, edit slots: [Block?], slot: Size, size: Size) {
+  var block = slots[slot].take() else panic("the slot is empty")
+  heap.resize_making_room(edit block, size, edit slots) catch refusal {
+    slots[slot] = block
+    fail refusal
+  }
+
+  slots[slot] = block
+}
+
+fn main() {
+  var heap = TinyHeap<2048>(), slots: [Block?; 8] = [none; 8]
+  for edit slot in slots { slot = heap.allocate(254) }
+  for slot in 0..8 by 2 {
+    if slots[slot].take() is some(block) { heap.free(block) }
+  }
+
+  // Half of the heap is free, but in four holes of 256 bytes.
+  slots[0] = heap.allocate(512) catch refusal {
+    Console.print("{refusal}")
+    heap.allocate_making_room(512, edit slots)
+  }
+
+  resize_slot(edit heap, edit slots, 1, 700)
+  for region in heap.audit() { Console.print("{region.offset} {region.span} {region.kind}") }
+}
+```
+```text
+the heap has no room for a block of size 512
+0 702 block(700)
+702 256 block(254)
+958 256 block(254)
+1214 256 block(254)
+1470 514 block(512)
+1984 64 hole
+```
+
+You needn't try the plain call first, since each of these does. If that finds no room:
+
+- `allocate_making_room` packs the lowest bay whose free bytes add up to the size and its header, and
+  puts the block right after that bay's blocks.
+- `resize_making_room` counts its block as lent. If the free bytes of its own bay cover its growth,
+  that bay ends up packed with the block at its new size, so later blocks may move up. Otherwise it
+  packs the lowest other bay that can hold the block, and moves the block to right after that bay's.
+
+Only that one bay is packed. If no bay will do, the call fails with `NoRoom`, and nothing has moved.
 
 ## Headers
 
@@ -75,6 +142,12 @@ core, bench/main.stet measured about this for each call:
 | Filling the heap with empty blocks, and freeing them | 4 ns | 4 ns |
 | Random calls on blocks of up to 31 bytes | 150 ns | 2.7 µs |
 | The longest search, with a header in every byte | 4 µs | 150 µs |
+| The slowest `pack`, with a header in every byte and a table of as many slots | 2.2 ms | 2.5 s |
+| `allocate_making_room`, moving nearly all of such a heap | 3.8 ms | 4.2 s |
+| `resize_making_room`, moving nearly all of such a heap | 5.3 ms | 6.8 s |
+
+There's no memory in which to index a table, so packing searches it for each block. Its time grows
+with the number of blocks times the number of slots, and a longer table than those is slower still.
 
 ## What's proved
 
@@ -82,16 +155,23 @@ These hold after any run of calls, as long as each handle is used with its own h
 
 - **Blocks and holes cover the heap,** with no gap or overlap. Each block has exactly the size that
   was asked for, and the shortest header for it.
-- **No call harms another block.** `bytes` gives exactly a block's contents, and whatever you write
-  there changes no other block, even if it looks like a header.
+- **No call harms another block,** or moves one that wasn't lent. `bytes` gives exactly a block's
+  contents, and whatever you write there changes no other block, even if it looks like a header.
 - **`allocate` takes the lowest place that overlaps no block,** and fills it with zeros.
 - **A search merges all the neighboring holes that it passes.** That's the search for the lowest
   place, which `resize` only makes if the holes beside its block aren't enough.
 - **`resize` keeps the contents that still fit,** and pads them with zeros. The block stays where it
   is if it can, then slides to the start of the free space before it, and only then takes the lowest
   place that fits. Shrinking always works.
+- **A pinned block never moves or changes,** and each lent handle still leads to its own block, with
+  the same size and bytes. The block that's being resized keeps its contents as with `resize`.
+- **Packing and making room put each block where "Making room" says,** and move no other. `pack`
+  leaves each bay's free bytes as one hole, and counts the blocks that moved. A block that's
+  allocated by making room is filled with zeros.
 - **A call is refused only if there's no room,** which means that every place would overlap another
-  block or the heap's end. A refusal leaves every block and handle as it was.
+  block or the heap's end. A call that makes room is refused only if no bay will do either. So if
+  you lend every block's handle, it's refused only when `usage` shows too few free bytes. A refusal
+  leaves every block and handle as it was.
 - **The audit is complete and true.** It lists every block, and shows each gap as one hole. `usage`
   has the right totals, and `allocate` accepts just the sizes up to its `largest_allocation`.
 - **Freeing everything restores the largest block** that the capacity allows.
@@ -103,10 +183,10 @@ and runs of calls.
 
 ### Where the proofs stop
 
-- **Capacity.** Stet proves generic code for one capacity at a time. The searches, moves and headers
-  in src/ are proved for all of them, and the calls that put those together are proved for 1, 2,048
-  and 65,536 bytes. If a claim of yours relies on a call, `stet prove` in your project proves what it
-  relies on for your capacity. `stet build` doesn't.
+- **Capacity.** Stet proves generic code for one capacity at a time. The searches, moves, packing
+  and headers in src/ are proved for all of them, and the calls that put those together are proved
+  for 1, 2,048 and 65,536 bytes. If a claim of yours relies on a call, `stet prove` in your project
+  proves what it relies on for your capacity. `stet build` doesn't.
 - **Another heap's handle.** Once a heap is given one, don't rely on the list above. Every index and
   sum is still proved to be in range, so no call reaches outside the heap's bytes.
 
@@ -119,14 +199,18 @@ come from". That's the one panic that `stet add` reports. It doesn't catch every
 ## What's only tested
 
 - A double free, a use after free, and copying, forging or changing a handle don't compile. Nor does
-  copying a heap, or keeping its contents or its audit across a change (test/misuse.sh).
+  copying a heap, keeping its contents or its audit across a change, or resizing a handle while it's
+  in the table that's lent (test/misuse.sh).
 - A heap takes two bytes beyond its capacity, a handle takes two, and an optional one four
   (tests/footprint.tests).
-- A search skips the blocks that are packed at the bottom. Only speed depends on that
-  (tinyheap.tests).
+- A search skips the blocks that are packed at the bottom, even just after a `pack`. Only speed
+  depends on that (tinyheap.tests).
 - The calls at some other capacities. tests/against_model.tests compares every block and hole with a
-  plain model after each step. It tries each allocation and resize in every layout of a seven-byte
-  heap, and random runs in heaps of 24, 245, 2,048, 2,294 and 65,536 bytes.
+  plain model after each step. It tries each allocation, resize and `pack` in every layout of a
+  seven-byte heap, with any blocks pinned, and random runs in heaps of 24, 245, 2,048, 2,294 and
+  65,536 bytes.
 
 The timings above were measured by hand. Nothing checks them, or that `free` and `bytes` take
-constant time.
+constant time. The stack was measured by hand too. A C library of the four calls that move lent
+blocks needed 528 bytes for its own frames, both at 2,048 bytes with 64 slots and at 65,536 bytes
+with 2,048 slots.

@@ -4,7 +4,8 @@ An allocator for boards with about two kilobytes of memory. A block of up to 243
 header, nothing is rounded, and even a single leftover byte is a hole that can be used again. Two
 kilobytes hold 1,024 one-byte blocks, or one block of 2,046 bytes.
 
-Add it to a program with `stet add PATH/TO/THIS/FOLDER boards/tinyheap`.
+Add it to a program with `stet add PATH/TO/THIS/FOLDER boards/tinyheap`. The first time, that
+takes about a minute.
 
 ```stet
 import boards/tinyheap { TinyHeap }

@@ -1,5 +1,6 @@
 #!/bin/sh
 # Adds the package to a new program, and checks what its author is told and what a stray handle does.
+# Run it from the package's folder. With no cache it takes over a minute, since `stet add` proves.
 set -eu
 package=$PWD
 folder=$(mktemp -d)

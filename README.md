@@ -67,15 +67,15 @@ Holes scatter, so `allocate` and `resize` may refuse you while much of the heap 
 heap move your blocks, *lend* it a table of their handles. That's a `[Block?]` of any length, in any
 order, and it may have empty slots. Each handle is updated in its own slot.
 
-Every other block is *pinned*, and doesn't move. The pinned blocks and the heap's ends divide it into
-*bays*. To *pack* a bay is to set its blocks end to end from its start, in their present order, so
-that its free bytes are one hole at its end.
+Every other block is *pinned*, and doesn't move. The pinned blocks and the heap's ends divide it
+into *bays*. To *pack* a bay is to set its blocks end to end from its start, in their present order,
+so that its free bytes are one hole at its end.
 
 ```stet
 import boards/tinyheap { Block, TinyHeap }
 
-// A handle can't be resized while it's in the table that's lent, so it leaves its slot for the call.
-// It has to go back after a refusal too, or it would be dropped.
+// A handle can't be resized while it's in the table that's lent, so it leaves its slot for the
+// call. It has to go back after a refusal too, or it would be dropped.
 fn resize_slot(edit heap: TinyHeap<2048>, edit slots: [Block?], slot: Size, size: Size) {
   var block = slots[slot].take() else panic("the slot is empty")
   heap.resize_making_room(edit block, size, edit slots) catch refusal {
@@ -115,8 +115,8 @@ the heap has no room for a block of size 512
 
 You needn't try the plain call first, since each of these does. If that finds no room:
 
-- `allocate_making_room` packs the lowest bay whose free bytes add up to the size and its header, and
-  puts the block right after that bay's blocks.
+- `allocate_making_room` packs the lowest bay whose free bytes add up to the size and its header,
+  and puts the block right after that bay's blocks.
 - `resize_making_room` counts its block as lent. If the free bytes of its own bay cover its growth,
   that bay ends up packed with the block at its new size, so later blocks may move up. Otherwise it
   packs the lowest other bay that can hold the block, and moves the block to right after that bay's.
@@ -143,9 +143,9 @@ core, bench/main.stet measured about this for each call:
 | Filling the heap with empty blocks, and freeing them | 4 ns | 4 ns |
 | Random calls on blocks of up to 31 bytes | 150 ns | 2.7 µs |
 | The longest search, with a header in every byte | 4 µs | 150 µs |
-| The slowest `pack`, with a header in every byte and a table of as many slots | 2.2 ms | 2.5 s |
-| `allocate_making_room`, moving nearly all of such a heap | 3.8 ms | 4.2 s |
-| `resize_making_room`, moving nearly all of such a heap | 5.3 ms | 6.8 s |
+| The slowest `pack`, with a header in every byte and a table of as many slots | 2.7 ms | 2.9 s |
+| `allocate_making_room`, moving nearly all of such a heap | 4.7 ms | 4.5 s |
+| `resize_making_room`, moving nearly all of such a heap | 6.7 ms | 6.8 s |
 
 There's no memory in which to index a table, so packing searches it for each block. Its time grows
 with the number of blocks times the number of slots, and a longer table than those is slower still.
@@ -194,8 +194,9 @@ and runs of calls.
 ## What's checked at run time
 
 A handle has to point at what reads as a block's header, and each block or hole that's read has to
-end inside the heap. Otherwise the call panics with "a handle was used with a heap that it didn't
-come from". That's the one panic that `stet add` reports. It doesn't catch every such handle.
+end inside the heap. A resize that makes room also has to find its block by walking the
+headers. Otherwise the call panics with "a handle was used with a heap that it didn't come
+from". That's the one panic that `stet add` reports. It doesn't catch every such handle.
 
 ## What's only tested
 

@@ -38,8 +38,9 @@ These assume that I use each handle with the heap that it came from, and lend it
 - Pinned blocks and the heap's ends divide it into bays. Packing a bay sets its blocks end to end
   from its start, in their present order, and leaves its free bytes as one hole at its end.
 - A pack does that to every bay, can't fail, and answers how many blocks changed offset.
-- An allocation that makes room does what `allocate` would, if that would succeed. Otherwise it packs
-  just the lowest bay with enough free bytes, and puts the block right after that bay's blocks.
+- An allocation that makes room does what `allocate` would, if that would succeed. Otherwise it
+  packs just the lowest bay with enough free bytes, and puts the block right after that bay's
+  blocks.
 - A resize that makes room counts its block as lent, and does the first of these that works:
   1. what `resize` would;
   2. packing the block's own bay, with the block at its new size, so that later blocks may move up;

@@ -194,9 +194,9 @@ and runs of calls.
 ## What's checked at run time
 
 A handle has to point at what reads as a block's header, and each block or hole that's read has to
-end inside the heap. A resize that makes room also has to find its block by walking the
-headers. Otherwise the call panics with "a handle was used with a heap that it didn't come
-from". That's the one panic that `stet add` reports. It doesn't catch every such handle.
+end inside the heap. A resize that makes room also has to find its block by walking the headers.
+Otherwise the call panics with "a handle was used with a heap that it didn't come from". That's the
+one panic that `stet add` reports. It doesn't catch every such handle.
 
 ## What's only tested
 

@@ -1,7 +1,10 @@
 # Notes
 
 ## Open questions
-None.
+- The ticket for `join` says that I give up the second handle, and doesn't say what becomes of it
+  when the join is refused. Dropping it would pin its block for good, against rules 3 and 6. So the
+  refusal hands it back, which makes it a `NoRoomToJoin` and not a plain `NoRoom`. Is that the form
+  that you want?
 
 ## Rules that always hold
 These assume that I use each handle with the heap that it came from, and lend it only to that heap.
@@ -13,16 +16,21 @@ These assume that I use each handle with the heap that it came from, and lend it
 3. Once I've freed everything, I can allocate the largest block again.
 4. Each block has the shortest header that describes it.
 5. A resize uses the space on both sides of my block before it looks anywhere else.
-6. I'm refused only if there's no room, and a refusal leaves every block and handle as it was.
+6. I'm refused only if there's no room, and a refusal leaves every block and handle as it was. A
+   refused join gives me the second handle back.
 7. The heap needs no memory from any other allocator, even for an audit, and no scratch memory that
    grows with the heap or a table. It takes two bytes beyond its capacity, and a handle takes two.
 8. No call panics or hangs.
-9. A double free or a use after free doesn't compile.
-10. A block whose handle I don't lend is pinned. It never moves or changes, unless it's the one that
-    I'm resizing.
+9. A double free or a use after free doesn't compile. Nor does joining a block to itself, or using
+   the second handle after a join.
+10. A block whose handle I don't lend is pinned. It never moves or changes, unless it's one that I'm
+    resizing or joining.
 11. Each handle that I lend stays in its slot, and still leads to its own block, with the same size
     and bytes.
 12. If I lend every block's handle, I'm refused only when the heap's free bytes add up to too few.
+13. A joined block holds exactly the first block's bytes and then the second's, and no other block
+    moves or changes.
+14. Two blocks that touch can always be joined, in either order, even in a full heap.
 
 ## Other rules
 - A heap has 1 to 65,536 bytes, which is as far as a two-byte handle reaches.
@@ -30,7 +38,8 @@ These assume that I use each handle with the heap that it came from, and lend it
   keeps its shortest header, and the odd byte stays a hole.
 - A heap needn't recognize its own handles, lent ones included, since that would cost bytes.
 - Dropping a handle is legal, since some blocks are kept for good. Its block is then pinned.
-- A resize to size 0 keeps the block, which then takes one byte. Only `free` gives it up.
+- A resize to size 0 keeps the block, which then takes one byte. Only `free` gives it up, or
+  a join in which it's the second block.
 - A block that slides left goes to the very start of the hole before it, so what's left is one hole.
 - A block that shrinks keeps its offset.
 - `allocate` and `resize` move no other block. For them, "no room" means that no one stretch is long
@@ -47,5 +56,7 @@ These assume that I use each handle with the heap that it came from, and lend it
   3. packing the lowest other bay with enough free bytes, and moving the block to right after that
      bay's blocks.
 - For those two calls, "no room" means that no one bay will do.
+- A join frees its second block, and puts the joined block where `resize` would put the first at
+  that size, if the second had been freed just before. It packs nothing. Either size may be 0.
 - The audit shows neighboring holes as one, whether or not a search has merged them yet.
 - Contents aren't aligned.

@@ -16,6 +16,7 @@ import ./src/bays
 import ./src/format
 import ./src/handles
 import ./src/header
+import ./src/joins
 import ./src/layout
 import ./src/loans
 import ./src/rooms { Room }
@@ -54,6 +55,14 @@ pub data NoRoom { size: Size }
 
 NoRoom is Shown {
   fn text(self) -> LogLine { "the heap has no room for a block of size {@size}" }
+}
+
+// No stretch of free space could hold a joined block of this size. The second block is still
+// allocated, so this gives its handle back.
+pub data NoRoomToJoin { size: Size, second: Block }
+
+NoRoomToJoin is Shown {
+  fn text(self) -> LogLine { "the heap has no room for a joined block of size {@size}" }
 }
 
 // Makes an empty heap, as in `TinyHeap<2048>()`.
@@ -190,6 +199,22 @@ pub fn TinyHeap.resize<capacity>(edit self, edit block: Block, size: Size) fails
   // Even growing in place needs this, since the block may now cover the old `search_start`.
   @search_start = unaligned(min(@search_start.value(), old_offset))
   block = handles.to(u16(room.start))
+}
+
+// Adds the second block's bytes to the end of the first, and frees the second. The joined block
+// goes where `resize` would put the first if the second were already free, and the first handle is
+// updated if it moves. If this fails, both blocks are as they were, and the failure holds the
+// second handle.
+pub fn TinyHeap.join<capacity>(edit self, edit first: Block, take second: Block)
+    fails NoRoomToJoin {
+  size = header.block_size(@memory, first.offset) + header.block_size(@memory, second.offset)
+  room = joins.adjacent_fit(@memory, @search_start.value(), first.offset, second.offset, size)
+    else @search_without(second.offset, size)
+    else fail NoRoomToJoin { size, second }
+
+  joins.join_blocks(edit @memory, first.offset, second.offset, room)
+  @search_start = unaligned(min(@search_start.value(), min(first.offset, second.offset)))
+  first = handles.to(u16(room.start))
 }
 
 // Moves the lent blocks down over the holes before them, keeping their order, and returns how many
@@ -469,6 +494,12 @@ fn TinyHeap.search<capacity>(edit self, size: Size) -> Room fails NoRoom {
   first_hole = rooms.skip_blocks(@memory, @search_start.value(), capacity)
   if first_hole < capacity { @search_start = unaligned(u16(first_hole)) }
   rooms.first_fit(edit @memory, first_hole, size) else fail NoRoom { size }
+}
+
+// Finds the room that `search` would if this block were free, and leaves the block as it is.
+fn TinyHeap.search_without<capacity>(edit self, block: Size, size: Size) -> Room? {
+  found: Room? = @search(size) catch NoRoom { .. } { none }
+  joins.lowest_fit_without(@memory, @search_start.value(), block, size, found)
 }
 
 // Packing fills the holes at the bottom, so this spares later searches a walk over those blocks.

@@ -11,6 +11,8 @@ pub data Room { start: Size, end: Size } where start <= end
 
 pub fn Room.fits(self, size: Size) -> Bool { header.span_for(size) <= @end - @start }
 
+pub fn Room.has(self, offset: Size) -> Bool { @start <= offset < @end }
+
 // Returns where the first hole in start..end is, or `end` if there's none.
 pub fn skip_blocks(memory: [u8], start: Size, end: Size) -> Size {
   require start <= end <= memory.size
@@ -167,7 +169,7 @@ pub fn adjacent_fit(memory: [u8], search_start: Size, block: Size, size: Size) -
 
   claim before header.wrong_heap() { not is_valid }
 
-  end = skip_holes(memory, block + header.block_span(memory, block))
+  end = end_of_holes_after(memory, block)
   in_place = Room { start: block, end }
   if in_place.fits(size) { return in_place }
 
@@ -175,9 +177,14 @@ pub fn adjacent_fit(memory: [u8], search_start: Size, block: Size, size: Size) -
   if both_sides.fits(size) { both_sides } else { none }
 }
 
+// Returns the block's own end if there's no hole just after it.
+pub fn end_of_holes_after(memory: [u8], block: Size) -> Size {
+  skip_holes(memory, block + header.block_span(memory, block))
+}
+
 // Returns the block's own offset if there's no hole just before it. Headers only lead forward, so
 // this walks up from `search_start`, which no hole comes before.
-fn start_of_holes_before(memory: [u8], search_start: Size, block: Size) -> Size {
+pub fn start_of_holes_before(memory: [u8], search_start: Size, block: Size) -> Size {
   require block <= memory.size
 
   spec is_valid = only_blocks(memory, 0, search_start) and is_block(memory, block)

@@ -8,6 +8,7 @@ type Step =
   | allocate(Size)
   | free(Size)
   | resize(Size, Size)
+  | join(Size, Size)
   | pack(Pins)
   | pack_one(Size)
   | allocate_making_room(Size, Pins)
@@ -32,6 +33,9 @@ fn Trial.take_step<capacity>(edit self, step: Step) {
     :allocate(size) => @allocate(size)
     :free(pick) => if not @blocks.is_empty() { @free(pick % @blocks.size) }
     :resize(pick, size) => if not @blocks.is_empty() { @resize(pick % @blocks.size, size) }
+    :join(first, second) => if not @blocks.is_empty() {
+      @join(first % @blocks.size, second % @blocks.size)
+    }
     :pack(pins) => @pack(pins)
     :pack_one(pick) => if not @blocks.is_empty() { @pack_one(pick % @blocks.size) }
     :allocate_making_room(size, pins) => @allocate_making_room(size, pins)
@@ -64,6 +68,22 @@ fn Trial.resize<capacity>(edit self, index: Size, size: Size) {
   } else {
     expect @heap.resize(edit @blocks[index], size) fails tinyheap.NoRoom { .. }
   }
+}
+
+fn Trial.join<capacity>(edit self, first: Size, second: Size) {
+  if first == second { return }  // Joining a block to itself doesn't compile.
+  size = @size_of(first) + @size_of(second)
+  has_room = @plain.join(first, second)
+  block = @blocks.remove(second)
+  index = if second < first { first - 1 } else { first }
+  @heap.join(edit @blocks[index], block) catch refusal {
+    expect not has_room and refusal.size == size
+    @blocks.insert(second, take refusal.second)
+    return
+  }
+
+  expect has_room
+  @scribble(index)
 }
 
 fn Trial.pack<capacity>(edit self, pins: Pins) {
@@ -187,6 +207,7 @@ type SmallStep =
   | allocate(SmallSize)
   | free(u8)
   | resize(u8, SmallSize)
+  | join(u8, u8)
   | pack(Pins)
   | pack_one(u8)
   | allocate_making_room(SmallSize, Pins)
@@ -199,6 +220,7 @@ test "generated steps in a crowded heap" (steps: List<SmallStep>) {
       :allocate(size) => :allocate(size)
       :free(pick) => :free(pick)
       :resize(pick, size) => :resize(pick, size)
+      :join(first, second) => :join(first, second)
       :pack(pins) => :pack(pins)
       :pack_one(pick) => :pack_one(pick)
       :allocate_making_room(size, pins) => :allocate_making_room(size, pins)
@@ -311,19 +333,68 @@ test "long runs that lend handles, in the two heaps that no block fills exactly"
   large.fill_and_empty(2_291)
 }
 
+// A block's neighbor is where a join is likeliest to overwrite what it still needs.
+fn Trial.neighbor_of<capacity>(edit self, pick: Size) -> Size {
+  if @blocks.is_empty() { return 0 }
+  order = List.filled_by(@blocks.size, index => index).sorted_by(index => @blocks[index].offset)
+  place = order.find(pick % @blocks.size) else panic("a block is missing")
+  order[(place + [-1, 1][@rng.below(2)]).floor_mod(order.size)]
+}
+
+fn Trial.churn_and_join<capacity>(edit self, seed: u64) {
+  var rng = random.new(seed)
+  for _ in 0..400 {
+    size = random_size(edit rng, capacity)
+    pick = rng.below(1_000)
+    @take_step(match rng.below(16) {
+      0..=6 => :allocate(size)
+      7..=8 => :free(pick)
+      9 => :resize(pick, size)
+      10 => :resize_making_room(pick, size, random_pins(edit rng))
+      11..=12 => :join(pick, @neighbor_of(pick))
+      else => :join(pick, rng.below(1_000))
+    })
+  }
+}
+
+test "a long run that joins blocks, in two kilobytes" (seed: u64) {
+  var trial = Trial<2048>()
+  trial.churn_and_join(seed)
+  trial.fill_and_empty(2046)
+}
+
+test "a long run that joins blocks, in the largest heap" (seed: u64) {
+  var trial = Trial<65_536>()
+  trial.churn_and_join(seed)
+  trial.fill_and_empty(65_533)
+}
+
+test "long runs that join blocks, in the two heaps that no block fills exactly" (seed: u64) {
+  var small = Trial<245>(), large = Trial<2_294>()
+  small.churn_and_join(seed)
+  small.fill_and_empty(243)
+  large.churn_and_join(seed)
+  large.fill_and_empty(2_291)
+}
+
 // The digits of `layout`, in base 3, say whether each byte starts a block (0), starts a hole (1) or
 // belongs to the region before it (2). No search has merged the holes yet.
-fn seven_bytes(layout: Int) -> Trial<7> {
-  digits = List.filled_by(7, at => layout / 3.pow(6 - at) % 3)
-  starts = List.filled_by(7, at => at).filter(at => digits[at] != 2)
-  var trial = Trial<7>()
-  for index, start in starts { trial.allocate((starts.get(index + 1) else 7) - start - 1) }
+fn laid_out<capacity>(layout: Int) -> Trial<capacity> {
+  digits = List.filled_by(capacity, at => layout / 3.pow(capacity - 1 - at) % 3)
+  starts = List.filled_by(capacity, at => at).filter(at => digits[at] != 2)
+  var trial = Trial<capacity>()
+  for index, start in starts {
+    trial.allocate((starts.get(index + 1) else capacity) - start - 1)
+  }
+
   for index, start in reverse starts {
     if digits[start] == 1 { trial.free(index) }
   }
 
   trial
 }
+
+fn seven_bytes(layout: Int) -> Trial<7> { laid_out<7>(layout) }
 
 test "every allocation and resize, in every layout of seven bytes" {
   // The first byte has no region before it, so its digit stops short of 2.
@@ -356,6 +427,20 @@ test "every call that's lent a table, with any blocks pinned, in every layout of
         var trial = seven_bytes(layout)
         trial.take_step(step)
         trial.fill_and_empty(6)
+      }
+    }
+  }
+}
+
+// Seven bytes are too few for two blocks with contents to move to a hole that touches neither.
+test "every join, in every layout of nine bytes" {
+  for layout in 0..2 * 3.pow(8) {
+    block_count = laid_out<9>(layout).blocks.size
+    for first in 0..block_count {
+      for second in 0..block_count {
+        var trial = laid_out<9>(layout)
+        trial.take_step(:join(first, second))
+        trial.fill_and_empty(8)
       }
     }
   }

@@ -67,6 +67,17 @@ fn Model.offset_after_resize(self, block: ModelBlock, size: Size) -> Int? {
   @lowest_fit(size)
 }
 
+// Returns false if there's no room. Otherwise the second block is gone, and later indexes go down.
+pub fn Model.join(edit self, first: Size, second: Size) -> Bool {
+  contents = @blocks[first].contents + @blocks[second].contents
+  var freed = copy self
+  _ = freed.blocks.remove(second)
+  offset = freed.offset_after_resize(@blocks[first], contents.size) else return false
+  @blocks[first] = ModelBlock { offset, contents }
+  _ = @blocks.remove(second)
+  true
+}
+
 // A bay, with the indexes of its blocks from the lowest up.
 type Bay { start: Int, end: Int, members: List<Int> = [] }
 

@@ -62,4 +62,15 @@ refused borrow-conflict \
 refused edit-overlap \
   "$table" 'if edit lent[0] is some(own) { heap.resize_making_room(edit own, 8, edit lent) }'
 
+# A join uses up its second handle, even if it's refused: then the handle is in the failure. It can
+# move the first block, and can't be given the same block twice.
+second='second = heap.allocate(1)'
+check "$second" 'heap.join(edit block, second) catch refusal { heap.free(refusal.second) }' ||
+  status=1
+refused use-after-move "$second" 'heap.join(edit block, second)' 'heap.free(second)'
+refused use-after-move "$second" 'heap.join(edit block, second) catch _ { heap.free(second) }'
+refused use-after-move 'heap.join(edit block, block)'
+refused borrow-conflict \
+  "$second" 'edit contents = heap.bytes(block)' 'heap.join(edit block, second)' 'contents[0] = 1'
+
 exit $status

@@ -4,7 +4,12 @@ set -eu
 mkdir -p tmp
 trap 'rm -f tmp/stray.stet' EXIT
 
-for call in 'other.free(block)' 'other.resize_making_room(edit block, 8, edit lent)'; do
+for call in \
+  'other.free(block)' \
+  'other.resize_making_room(edit block, 8, edit lent)' \
+  'other.join(edit block, heap.allocate(0))' \
+  'block = other.allocate(4); if lent[0].take() is some(stray) { other.join(edit block, stray) }'
+do
   cat > tmp/stray.stet <<END
 import tinyheap { Block, TinyHeap }
 

@@ -59,6 +59,33 @@ fn longest_search<capacity>() -> Int {
   refusals
 }
 
+// Every other byte is a hole, and the two blocks are near the top, so each join walks to both of
+// them and searches the whole heap, and is then refused.
+fn longest_join_search<capacity>() -> Int {
+  var heap = TinyHeap<capacity>(), blocks = List<Block>()
+  for _ in 0..capacity / 2 - 4 {
+    blocks.push(heap.allocate(0))
+    _ = heap.allocate(0)
+  }
+
+  var first = heap.allocate(2)
+  _ = heap.allocate(1)
+  var second = heap.allocate(2)
+  for block in take blocks { heap.free(block) }
+
+  calls = (1 << 26) / capacity
+  for _ in 0..calls {
+    heap.join(edit first, second) catch refusal {
+      second = take refusal.second
+      continue
+    }
+
+    panic("the join had room")
+  }
+
+  calls
+}
+
 // A heap that's full of empty blocks, and a table that has a slot for each of its bytes.
 type Crowd<capacity> { heap: TinyHeap<capacity>, lent: List<Block?>, last: Block }
 
@@ -134,6 +161,7 @@ fn measure_all<capacity>() {
   measure("random allocate, resize and free", () => churn<capacity>())
   measure("fill with empty blocks, then free", () => fill_and_empty<capacity>())
   measure("the longest search", () => longest_search<capacity>())
+  measure("the longest search for a join", () => longest_join_search<capacity>())
   measure_packing<capacity>()
 }
 

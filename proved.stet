@@ -1,11 +1,11 @@
 // This file is only here for its proofs. It has the rules that take several calls to state.
 import ./src/format { shortest_span }
 import ./src/header
-import ./tinyheap { Block, NoRoom, Region, TinyHeap }
+import ./tinyheap { Block, NoRoom, NoRoomToJoin, Region, TinyHeap }
 
 // Generic code is proved for each capacity that it's used with. These are the smallest, the spec's
 // and the largest. What's in src/ isn't generic, so it's proved for all of them.
-pub fn choose_capacities(calls: [Call], size: Size, new_size: Size) fails NoRoom {
+pub fn choose_capacities(calls: [Call], size: Size, new_size: Size) fails NoRoom | NoRoomToJoin {
   _ = whole_life(TinyHeap<1>(), calls, size)
   _ = whole_life(TinyHeap<2048>(), calls, size)
   _ = whole_life(TinyHeap<65_536>(), calls, size)
@@ -17,13 +17,14 @@ pub fn choose_capacities(calls: [Call], size: Size, new_size: Size) fails NoRoom
 
 // A generic function's claim about allocating is only checked where something calls it, so this
 // makes every call that a user can.
-fn use_every_call<capacity>(size: Size, new_size: Size) -> Bool fails NoRoom {
+fn use_every_call<capacity>(size: Size, new_size: Size) -> Bool fails NoRoom | NoRoomToJoin {
   claim never allocates
   claim terminates
 
   var heap = TinyHeap<capacity>(), block = heap.allocate(size)
   heap.bytes(block).fill(1)
   heap.resize(edit block, new_size)
+  heap.join(edit block, heap.allocate(size))
   var lent: [Block?; 2] = [heap.allocate(size), none]
   _ = heap.pack(edit lent)
   _ = heap.pack_one(edit block)

@@ -207,12 +207,63 @@ pub fn TinyHeap.resize<capacity>(edit self, edit block: Block, size: Size) fails
 // second handle.
 pub fn TinyHeap.join<capacity>(edit self, edit first: Block, take second: Block)
     fails NoRoomToJoin {
-  size = header.block_size(@memory, first.offset) + header.block_size(@memory, second.offset)
-  room = joins.adjacent_fit(@memory, @search_start.value(), first.offset, second.offset, size)
-    else @search_without(second.offset, size)
-    else fail NoRoomToJoin { size, second }
+  spec was = old self
+  spec from = old first.offset
+  spec other = old second.offset
+  spec is_fair = was.owns(old first) and was.owns(old second) and from != other
+  spec joined = was.contents(from) + was.contents(other)
+
+  // The joined block has just the bytes of the two, leaves nothing behind, and harms no other.
+  claim if is_fair { @owns(first) }
+  claim if is_fair and succeeds { @contents(first.offset) == joined }
+  claim if is_fair and succeeds {
+    was.has_room_without_both(from, other, first.offset, joined.size)
+  }
+
+  claim if is_fair and succeeds {
+    every at in 0..capacity {
+      if at == from or at == other or at == first.offset {
+        @has_block(at) == (at == first.offset)
+      } else {
+        @same_block(was, at)
+      }
+    }
+  }
+
+  claim if is_fair and succeeds { was.joins_to(from, other, first.offset, joined.size) }
+
+  // Two blocks that touch can always be joined, even in a full heap.
+  claim if is_fair and was.touch(from, other) { succeeds }
+
+  // It's refused only if the joined block fits nowhere, even with the bytes of both. Then no block
+  // changes, and neither handle is lost.
+  claim if is_fair and fails {
+    every at in 0..capacity { not was.has_room_without_both(from, other, at, joined.size) }
+  }
+
+  claim if is_fair and fails {
+    first.offset == from and every at in 0..capacity { @same_block(was, at) }
+  }
+
+  claim if is_fair and fails NoRoomToJoin(refusal) {
+    refusal.second.offset == other and refusal.size == joined.size
+  }
+
+  claim never panics except [header.wrong_heap]
+  claim before header.wrong_heap() { not is_fair }
+
+  size = joins.joined_size(@memory, first.offset, second.offset)
+  proof if is_fair { joins.touching_blocks_have_room(@memory, from, other) }
+  room = @room_to_join(first.offset, second.offset, size) else fail NoRoomToJoin { size, second }
+  spec lowest = min(@search_start.value(), min(from, other))
+  prove if is_fair { joins.can_join_in(@memory, from, other, room) }
+  prove if is_fair { @contents(from) + @contents(other) == joined }
+  prove if is_fair {
+    lowest <= room.start and layout.only_blocks(@memory, 0, lowest)
+  }
 
   joins.join_blocks(edit @memory, first.offset, second.offset, room)
+  prove if is_fair { layout.only_blocks(@memory, 0, lowest) }
   @search_start = unaligned(min(@search_start.value(), min(first.offset, second.offset)))
   first = handles.to(u16(room.start))
 }
@@ -496,8 +547,52 @@ fn TinyHeap.search<capacity>(edit self, size: Size) -> Room fails NoRoom {
   rooms.first_fit(edit @memory, first_hole, size) else fail NoRoom { size }
 }
 
+// Finds the room that `resize` would give the first block if the second were free.
+fn TinyHeap.room_to_join<capacity>(edit self, first: Size, second: Size, size: Size) -> Room? {
+  spec was = old self
+  spec is_fair =
+    was.is_valid() and was.has_block(first) and was.has_block(second) and first != second
+
+  claim if result is some(room) { room.end <= capacity and room.fits(size) }
+  claim if is_fair { @is_valid() and layout.same_blocks(was.memory, @memory) }
+  claim if is_fair and result is some(room) {
+    layout.is_stretch(@memory, room.start, room.end)
+      and layout.is_free_without_both(was.memory, first, second, room.start, room.end)
+  }
+
+  claim if is_fair and result is some(room) { was.joins_to(first, second, room.start, size) }
+  claim if is_fair and result is none {
+    every at in 0..capacity { not was.has_room_without_both(first, second, at, size) }
+  }
+
+  claim before header.wrong_heap() { not is_fair }
+
+  adjacent = joins.adjacent_fit(@memory, @search_start.value(), first, second, size)
+  proof if is_fair and adjacent is none {
+    joins.no_room_by_sliding(@memory, first, second, format.shortest_span(size))
+  }
+
+  adjacent else @search_without(second, size)
+}
+
 // Finds the room that `search` would if this block were free, and leaves the block as it is.
 fn TinyHeap.search_without<capacity>(edit self, block: Size, size: Size) -> Room? {
+  spec was = old self
+  spec is_fair = was.is_valid() and was.has_block(block)
+
+  claim if result is some(room) { room.end <= capacity and room.fits(size) }
+  claim if is_fair { @is_valid() and layout.same_blocks(was.memory, @memory) }
+  claim if is_fair and result is some(room) {
+    layout.is_stretch(@memory, room.start, room.end)
+      and layout.is_free_without(was.memory, block, room.start, room.end)
+  }
+
+  claim if is_fair {
+    every at in 0..(result?.start else capacity) { not was.has_room_without(block, at, size) }
+  }
+
+  claim before header.wrong_heap() { not is_fair }
+
   found: Room? = @search(size) catch NoRoom { .. } { none }
   joins.lowest_fit_without(@memory, @search_start.value(), block, size, found)
 }
@@ -562,6 +657,38 @@ pub spec fn TinyHeap.resizes_to<capacity>(self, from: Int, to: Int, size: Int) -
   }
 }
 
+// Whether a block of this size could start here, if neither of these blocks were there.
+pub spec fn TinyHeap.has_room_without_both<capacity>(
+  self,
+  first: Int,
+  second: Int,
+  offset: Int,
+  size: Int,
+) -> Bool {
+  layout.is_free_without_both(@memory, first, second, offset, offset + format.shortest_span(size))
+}
+
+// Whether `join` would choose this place. `joining_is_like_resizing` ties it to `resizes_to`.
+pub spec fn TinyHeap.joins_to<capacity>(self, first: Int, second: Int, to: Int, size: Int) -> Bool {
+  if @has_room_without_both(first, second, first, size) {
+    to == first
+  } else if any at in 0..first {
+    layout.is_free_without(@memory, second, at, first)
+      and @has_room_without_both(first, second, at, size)
+  } {
+    layout.is_free_without(@memory, second, to, first)
+      and not layout.is_free_without(@memory, second, to - 1, first)
+  } else {
+    @has_room_without(second, to, size)
+      and every at in 0..to { not @has_room_without(second, at, size) }
+  }
+}
+
+// Whether one of these blocks ends where the other starts.
+pub spec fn TinyHeap.touch<capacity>(self, one: Int, other: Int) -> Bool {
+  format.end_of(@memory, one) == other or format.end_of(@memory, other) == one
+}
+
 // Whether both heaps have a block here, with the same size and contents, or neither has one.
 pub spec fn TinyHeap.same_block<capacity>(self, other: TinyHeap<capacity>, offset: Int) -> Bool {
   layout.same_block(other.memory, @memory, offset)
@@ -606,6 +733,26 @@ pub spec fn TinyHeap.same_pinned<capacity>(
 // Whether `rest` is what remains of this heap's audit, from this offset on.
 pub spec fn TinyHeap.continues_audit<capacity>(self, rest: Audit, offset: Int) -> Bool {
   rest.is_at(@memory, offset)
+}
+
+// A join goes where `resize` would put the first block just after the second was freed, and is
+// refused when that would be. `freed` is any heap that `free` could leave.
+pub proof fn joining_is_like_resizing<capacity>(
+  heap: TinyHeap<capacity>,
+  freed: TinyHeap<capacity>,
+  first: Int,
+  second: Int,
+  to: Int,
+  size: Int,
+) {
+  require not freed.has_block(second)
+  require every at in 0..capacity { at == second or freed.same_block(heap, at) }
+
+  claim heap.joins_to(first, second, to, size) == freed.resizes_to(first, to, size)
+  claim heap.has_room_without_both(first, second, to, size)
+    == freed.has_room_without(first, to, size)
+
+  layout.freeing_frees_its_span(heap.memory, freed.memory, second, first)
 }
 
 // A proof can cite this after a write through `bytes`.

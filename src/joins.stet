@@ -2,8 +2,23 @@
 //
 // The second block's span counts as free, but it can't be made a hole until its contents have
 // moved, since a hole's header would overwrite them.
+import ./format { contents, end_of, same_outside, shortest_span, size_at }
 import ./header
-import ./rooms { Room }
+import ./layout {
+  is_block, is_copy, is_free, is_free_without, is_free_without_both, is_hole, is_stretch, is_tiled,
+  only_blocks, only_holes, same_block,
+}
+import ./rooms { Room, fills_room }
+
+pub fn joined_size(memory: [u8], first: Size, second: Size) -> Size {
+  claim result == size_at(memory, first) + size_at(memory, second)
+  claim result == contents(memory, first).size + contents(memory, second).size
+  claim before header.wrong_heap() {
+    not (is_tiled(memory) and are_two_blocks(memory, first, second))
+  }
+
+  header.block_size(memory, first) + header.block_size(memory, second)
+}
 
 // Finds room for the joined block in the first block's span and the free space beside it, as
 // `rooms.adjacent_fit` would if the second were a hole.
@@ -14,7 +29,31 @@ pub fn adjacent_fit(
   second: Size,
   size: Size,
 ) -> Room? {
+  spec is_valid = only_blocks(memory, 0, search_start) and are_two_blocks(memory, first, second)
+  spec span = shortest_span(size)
+
   claim if result is some(room) { room.end <= memory.size and room.fits(size) }
+  claim if is_valid and result is some(room) {
+    is_stretch(memory, room.start, room.end)
+      and is_free_without_both(memory, first, second, room.start, room.end)
+  }
+
+  claim if is_valid and result is some(room) {
+    if is_free_without_both(memory, first, second, first, first + span) {
+      room.start == first
+    } else {
+      is_free_without(memory, second, room.start, first)
+        and not is_free_without(memory, second, room.start - 1, first)
+    }
+  }
+
+  claim if is_valid and result is none {
+    every at in first - span..=end_of(memory, first) {
+      not is_free_without_both(memory, first, second, at, at + span)
+    }
+  }
+
+  claim before header.wrong_heap() { not is_valid }
 
   after_first = rooms.end_of_holes_after(memory, first)
   end = if after_first == second { rooms.end_of_holes_after(memory, second) } else { after_first }
@@ -35,6 +74,26 @@ pub fn lowest_fit_without(
   size: Size,
   found: Room?,
 ) -> Room? {
+  spec span = shortest_span(size)
+  spec is_valid = only_blocks(memory, 0, search_start)
+    and is_block(memory, block)
+    and (if found is some(room) { only_holes(memory, room.start, room.end) })
+    and every at in 0..(found?.start else memory.size) { not is_free(memory, at, at + span) }
+
+  claim result == found or (result is some(room) and room.end <= memory.size and room.fits(size))
+  claim if is_valid and result is some(room) {
+    is_stretch(memory, room.start, room.end)
+      and is_free_without(memory, block, room.start, room.end)
+  }
+
+  claim if is_valid {
+    every at in 0..(result?.start else memory.size) {
+      not is_free_without(memory, block, at, at + span)
+    }
+  }
+
+  claim before header.wrong_heap() { not is_valid }
+
   end = rooms.end_of_holes_after(memory, block)
   freed = Room { start: rooms.start_of_holes_before(memory, search_start, block), end }
   if found is some(room) and room.start < freed.start { return room }
@@ -44,6 +103,46 @@ pub fn lowest_fit_without(
 // Makes two blocks one, at the start of a room that may hold either of them, or both.
 pub fn join_blocks(edit memory: [u8], first: Size, second: Size, room: Room) {
   require room.end <= memory.size <= header.max_memory
+
+  spec is_valid = can_join_in(old memory, first, second, room)
+
+  claim if is_valid { is_tiled(memory) and is_block(memory, room.start) }
+  claim if is_valid {
+    contents(memory, room.start) == contents(old memory, first) + contents(old memory, second)
+  }
+
+  claim if is_valid {
+    every at in 0..memory.size {
+      if room.start <= at < room.end {
+        is_block(memory, at) == (at == room.start)
+      } else if at == first or at == second {
+        is_hole(memory, at)
+      } else {
+        same_block(old memory, memory, at) and is_hole(memory, at) == is_hole(old memory, at)
+      }
+    }
+  }
+
+  claim before header.wrong_heap() { not is_valid }
+
+  place_joined(edit memory, first, second, room)
+  if not room.has(first) { rooms.vacate(edit memory, first) }
+  if not room.has(second) { rooms.vacate(edit memory, second) }
+}
+
+// Writes the joined block in its room, and changes nothing outside it.
+fn place_joined(edit memory: [u8], first: Size, second: Size, room: Room) {
+  require room.end <= memory.size <= header.max_memory
+
+  spec is_valid = can_join_in(old memory, first, second, room)
+
+  claim room.start < room.end
+  claim if is_valid { fills_room(old memory, memory, room) }
+  claim if is_valid {
+    contents(memory, room.start) == contents(old memory, first) + contents(old memory, second)
+  }
+
+  claim before header.wrong_heap() { not is_valid }
 
   head = contents_of(memory, first)
   tail = contents_of(memory, second)
@@ -55,8 +154,9 @@ pub fn join_blocks(edit memory: [u8], first: Size, second: Size, room: Room) {
   // The contents go first, since any of the new headers may land where they were.
   concatenate(edit memory, head, tail, room.start + header.length_for(size))
   rooms.place_block(edit memory, room, size, kept: size)
-  if not room.has(first) { rooms.vacate(edit memory, first) }
-  if not room.has(second) { rooms.vacate(edit memory, second) }
+  proof if is_valid {
+    layout.rewriting_a_stretch(old memory, memory, room.start, room.end)
+  }
 }
 
 // Where a block's contents are.
@@ -74,11 +174,26 @@ fn concatenate(edit memory: [u8], head: Run, tail: Run, to: Size) {
   require head.end <= memory.size, tail.end <= memory.size
   require to + head.length() + tail.length() <= memory.size
 
+  spec end = to + head.length() + tail.length()
+  spec are_apart = head.end <= tail.start or tail.end <= head.start
+
+  claim if are_apart { is_copy(old memory, memory, head.start, head.end, to) }
+  claim if are_apart {
+    is_copy(old memory, memory, tail.start, tail.end, to + head.length())
+  }
+
+  // It only writes outside to..end if that overlaps both runs, and then only in those.
+  claim if to < tail.end <= head.start < end {
+    same_outside(old memory, memory, min(to, tail.start), max(end, head.end))
+  } else {
+    same_outside(old memory, memory, to, end)
+  }
+
   seam = to + head.length()
   if seam <= tail.start or tail.end <= to {
     move_run(edit memory, head, to)
     move_run(edit memory, tail, seam)
-  } else if head.start <= tail.start or seam + tail.length() <= head.start {
+  } else if head.start < tail.end or seam + tail.length() <= head.start {
     // The head would land on the tail, so the tail goes first.
     move_run(edit memory, tail, seam)
     move_run(edit memory, head, to)
@@ -93,4 +208,40 @@ fn move_run(edit memory: [u8], run: Run, to: Size) {
   require run.end <= memory.size, to + run.length() <= memory.size
 
   if run.start != to { memory.copy_items(run.start, to, run.length()) }
+}
+
+spec fn are_two_blocks(memory: [u8], first: Int, second: Int) -> Bool {
+  first != second and is_block(memory, first) and is_block(memory, second)
+}
+
+pub spec fn can_join_in(memory: [u8], first: Int, second: Int, room: Room) -> Bool {
+  are_two_blocks(memory, first, second)
+    and is_stretch(memory, room.start, room.end)
+    and shortest_span(size_at(memory, first) + size_at(memory, second)) <= room.end - room.start
+}
+
+// The joined block's header is never longer than the two that it replaces.
+pub proof fn touching_blocks_have_room(memory: [u8], first: Int, second: Int) {
+  require is_tiled(memory), are_two_blocks(memory, first, second)
+
+  spec start = min(first, second)
+  spec span = shortest_span(size_at(memory, first) + size_at(memory, second))
+
+  claim if end_of(memory, first) == second or end_of(memory, second) == first {
+    is_free_without_both(memory, first, second, start, start + span)
+  }
+}
+
+// If a span fits nowhere that touches the first block, it doesn't fit lower in the free space
+// before it either.
+pub proof fn no_room_by_sliding(memory: [u8], first: Int, second: Int, span: Int) {
+  require span >= 1
+  require every at in first - span..=first {
+    not is_free_without_both(memory, first, second, at, at + span)
+  }
+
+  claim every at in 0..first {
+    not (is_free_without(memory, second, at, first)
+      and is_free_without_both(memory, first, second, at, at + span))
+  }
 }

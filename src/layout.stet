@@ -75,6 +75,13 @@ pub spec fn is_free_without(memory: [u8], block: Int, start: Int, end: Int) -> B
   }
 }
 
+// Whether start..end would be free if neither of these blocks were there.
+pub spec fn is_free_without_both(memory: [u8], one: Int, other: Int, start: Int, end: Int) -> Bool {
+  0 <= start <= end <= memory.size and every at in 0..end {
+    if at != one and at != other and is_block(memory, at) { end_of(memory, at) <= start }
+  }
+}
+
 // Whether both memories have the same block here, or neither has one.
 pub spec fn same_block(before: [u8], after: [u8], at: Int) -> Bool {
   is_block(after, at) == is_block(before, at)
@@ -141,6 +148,24 @@ pub proof fn same_blocks_leave_same_space(before: [u8], after: [u8], span: Int) 
 
   claim every at in 0..before.size {
     is_free(before, at, at + span) == is_free(after, at, at + span)
+  }
+}
+
+pub proof fn freeing_frees_its_span(before: [u8], after: [u8], freed: Int, other: Int) {
+  require after.size == before.size, not is_block(after, freed)
+  require every at in 0..before.size { at == freed or same_block(before, after, at) }
+
+  claim every start: Int {
+    every end: Int {
+      is_free(after, start, end) == is_free_without(before, freed, start, end)
+    }
+  }
+
+  claim every start: Int {
+    every end: Int {
+      is_free_without(after, other, start, end)
+        == is_free_without_both(before, other, freed, start, end)
+    }
   }
 }
 

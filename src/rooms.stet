@@ -179,6 +179,16 @@ pub fn adjacent_fit(memory: [u8], search_start: Size, block: Size, size: Size) -
 
 // Returns the block's own end if there's no hole just after it.
 pub fn end_of_holes_after(memory: [u8], block: Size) -> Size {
+  spec is_valid = is_tiled(memory) and is_block(memory, block)
+
+  claim block < result <= memory.size
+  claim if is_valid {
+    only_holes(memory, end_of(memory, block), result)
+      and (result == memory.size or is_block(memory, result))
+  }
+
+  claim before header.wrong_heap() { not is_valid }
+
   skip_holes(memory, block + header.block_span(memory, block))
 }
 

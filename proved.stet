@@ -40,6 +40,7 @@ pub type Call =
   | allocate(Size)
   | free(Size)
   | resize(Size, Size)
+  | join(Size, Size)
   | write(Size, List<u8>)
   | look_at(Size)
   | audit
@@ -91,6 +92,9 @@ fn make_call<capacity>(
     :allocate(size) => handles.push(heap.allocate(size))
     :free(index) => if index < handles.size { free_one(edit heap, edit handles, lent, index) }
     :resize(index, size) => if index < handles.size { heap.resize(edit handles[index], size) }
+    :join(first, second) => if second < handles.size and first < handles.size - 1 {
+      join_two(edit heap, edit handles, lent, first, second)
+    }
     :write(index, bytes) => if index < handles.size { overwrite(edit heap, handles[index], bytes) }
     :look_at(index) => if index < handles.size { _ = read_contents(heap, handles[index]) }
     :audit => _ = (list_audit(heap), heap.usage())
@@ -119,6 +123,40 @@ fn free_one<capacity>(
   claim before header.wrong_heap() { not are_all_handles(old handles, lent, old heap) }
 
   heap.free(handles.remove(index))
+}
+
+// `first` picks among the handles that are left once the second is taken out.
+fn join_two<capacity>(
+  edit heap: TinyHeap<capacity>,
+  edit handles: List<Block>,
+  lent: [Block?],
+  first: Size,
+  second: Size,
+) {
+  require second < handles.size, first < handles.size - 1
+  proved require are_all_handles(handles, lent, heap)
+
+  claim are_all_handles(handles, lent, heap)
+  claim handles.size <= old handles.size
+  claim before header.wrong_heap() { not are_all_handles(old handles, lent, old heap) }
+
+  block = handles.remove(second)
+  spec rest = handles
+  spec other = block.offset
+  prove every handle in rest { handle.offset != other }
+  heap.join(edit handles[first], block) catch refusal {
+    handles.insert(second, take refusal.second)
+    return
+  }
+
+  spec to = handles[first].offset
+  prove to == rest[first].offset or to == other or not (old heap).has_block(to)
+  prove every at in 0..capacity {
+    heap.is_pinned(lent, at)
+      == (at == to or (at != rest[first].offset and at != other and (old heap).is_pinned(lent, at)))
+  }
+
+  prove every i in 0..rest.size { i == first or rest[i].offset != to }
 }
 
 // The new slot is empty unless the index picks a handle.

@@ -25,6 +25,7 @@ fn use_every_call<capacity>(size: Size, new_size: Size) -> Bool fails NoRoom | N
   heap.bytes(block).fill(1)
   heap.resize(edit block, new_size)
   heap.join(edit block, heap.allocate(size))
+  free_and_resize(edit heap, edit block, heap.allocate(size), new_size)
   var lent: [Block?; 2] = [heap.allocate(size), none]
   _ = heap.pack(edit lent)
   _ = heap.pack_one(edit block)
@@ -32,6 +33,32 @@ fn use_every_call<capacity>(size: Size, new_size: Size) -> Bool fails NoRoom | N
   heap.resize_making_room(edit block, size, edit lent)
   heap.free(block)
   heap.audit().any(region => region.span == heap.usage().free_bytes)
+}
+
+// Freeing the second block and resizing the first gives the place that `join` claims to choose, and
+// is refused when `join` would be.
+fn free_and_resize<capacity>(
+  edit heap: TinyHeap<capacity>,
+  edit first: Block,
+  take second: Block,
+  size: Size,
+) fails NoRoom {
+  spec was = old heap
+  spec from = old first.offset
+  spec other = old second.offset
+  spec is_fair = was.owns(old first) and was.owns(old second) and from != other
+
+  claim if is_fair and succeeds { was.joins_to(from, other, first.offset, size) }
+  claim if is_fair {
+    succeeds == any at in 0..capacity { was.has_room_without_both(from, other, at, size) }
+  }
+
+  heap.free(second)
+  proof if is_fair {
+    tinyheap.joining_is_like_resizing(was, heap, from, other, size)
+  }
+
+  heap.resize(edit first, size)
 }
 
 // Something that a user can do. An `index` picks one of the handles that they hold outside the

@@ -742,15 +742,18 @@ pub proof fn joining_is_like_resizing<capacity>(
   freed: TinyHeap<capacity>,
   first: Int,
   second: Int,
-  to: Int,
   size: Int,
 ) {
   require not freed.has_block(second)
   require every at in 0..capacity { at == second or freed.same_block(heap, at) }
 
-  claim heap.joins_to(first, second, to, size) == freed.resizes_to(first, to, size)
-  claim heap.has_room_without_both(first, second, to, size)
-    == freed.has_room_without(first, to, size)
+  claim every to in 0..capacity {
+    heap.joins_to(first, second, to, size) == freed.resizes_to(first, to, size)
+  }
+
+  claim every at in 0..capacity {
+    heap.has_room_without_both(first, second, at, size) == freed.has_room_without(first, at, size)
+  }
 
   layout.freeing_frees_its_span(heap.memory, freed.memory, second, first)
 }

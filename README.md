@@ -40,6 +40,7 @@ demo/main.stet shows a block growing into both of its neighbors:
 | `bytes(block)` | Gives the block's contents, to read or change in place. |
 | `resize(edit block, size)` | Uses the hole after the block, then the one before it as well, and only then moves away. If it fails with `NoRoom`, the block is as it was. |
 | `free(block)` | Turns the block into a hole. A later search merges it with its neighbors. |
+| `join(edit first, second)` | Adds the second block's bytes to the end of the first, and frees the second (see "Joining"). If it fails with `NoRoomToJoin`, both blocks are as they were, and the failure holds the second handle. |
 | `pack(edit table)` | Packs every bay (see "Making room"), and returns how many blocks moved. It can't fail. |
 | `pack_one(edit block)` | The same, with just this handle lent. |
 | `allocate_making_room(size, edit table)` | Does what `allocate` would, and packs a bay if that finds no room. |
@@ -59,7 +60,48 @@ There are two rules that the compiler doesn't check:
   old handles when you do that.
 - **Free a block before its handle is dropped,** or it stays allocated and pinned for as long as the
   heap lasts. A `NoRoom` that you don't catch drops your function's handles too. So if the heap
-  outlives the function, catch the failure and free them.
+  outlives the function, catch the failure and free them. Ignoring a `NoRoomToJoin` drops the handle
+  that it holds.
+
+## Joining
+
+`join` puts two blocks together without needing room for a second copy of either. The joined block
+goes where `resize` would put the first block at that size, if the second had been freed just
+before. No other block moves, and two blocks that touch can always be joined, even in a full heap.
+
+```stet
+import boards/tinyheap { Block, TinyHeap }
+
+fn receive(edit heap: TinyHeap<20>, fragment: [u8]) -> Block {
+  block = heap.allocate(fragment.size)
+  heap.bytes(block).copy_from(fragment)
+  block
+}
+
+fn main() {
+  // The fragments arrive out of order, and fill the heap.
+  var heap = TinyHeap<20>(), fragments: [Block?; 2] = [none, none]
+  fragments[0] = receive(edit heap, "ents, ")
+  var message = receive(edit heap, "fragm")
+  fragments[1] = receive(edit heap, "joined")
+
+  for edit slot in fragments {
+    fragment = slot.take() else panic("a fragment is missing")
+    heap.join(edit message, fragment) catch refusal {
+      slot = take refusal.second  // Keep its handle, to try again or to free it.
+      break
+    }
+  }
+
+  Console.print(heap.bytes(message).utf8_lossy())
+  for region in heap.audit() { Console.print("{region.offset} {region.span} {region.kind}") }
+}
+```
+```text
+fragments, joined
+0 18 block(17)
+18 2 hole
+```
 
 ## Making room
 
@@ -135,14 +177,15 @@ A hole keeps its length in its own bytes, so it costs nothing. src/header.stet h
 
 ## Speed
 
-`free` and `bytes` take constant time. `allocate` and `resize` may walk the headers. On one x86-64
-core, bench/main.stet measured about this for each call:
+`free` and `bytes` take constant time. `allocate`, `resize` and `join` may walk the headers. On one
+x86-64 core, bench/main.stet measured about this for each call:
 
 | Load | 2,048 bytes | 65,536 bytes |
 |-|-:|-:|
 | Filling the heap with empty blocks, and freeing them | 4 ns | 4 ns |
 | Random calls on blocks of up to 31 bytes | 150 ns | 2.7 µs |
 | The longest search, with a header in every byte | 4 µs | 150 µs |
+| The longest search for a `join`, in such a heap | 14 µs | 340 µs |
 | The slowest `pack`, with a header in every byte and a table of as many slots | 2.7 ms | 2.9 s |
 | `allocate_making_room`, moving nearly all of such a heap | 4.7 ms | 4.5 s |
 | `resize_making_room`, moving nearly all of such a heap | 6.7 ms | 6.8 s |
@@ -160,10 +203,13 @@ These hold after any run of calls, as long as each handle is used with its own h
   contents, and whatever you write there changes no other block, even if it looks like a header.
 - **`allocate` takes the lowest place that overlaps no block,** and fills it with zeros.
 - **A search merges all the neighboring holes that it passes.** That's the search for the lowest
-  place, which `resize` only makes if the holes beside its block aren't enough.
+  place, which `resize` and `join` only make if the space beside their block isn't enough.
 - **`resize` keeps the contents that still fit,** and pads them with zeros. The block stays where it
   is if it can, then slides to the start of the free space before it, and only then takes the lowest
   place that fits. Shrinking always works.
+- **A joined block holds exactly the first block's bytes and then the second's.** It goes where
+  freeing the second and resizing the first would put it, and no other block moves or changes. What
+  it doesn't cover of the two old blocks is free. Two blocks that touch can always be joined.
 - **A pinned block never moves or changes,** and each lent handle still leads to its own block, with
   the same size and bytes. The block that's being resized keeps its contents as with `resize`.
 - **Packing and making room put each block where "Making room" says,** and move no other. `pack`
@@ -172,7 +218,7 @@ These hold after any run of calls, as long as each handle is used with its own h
 - **A call is refused only if there's no room,** which means that every place would overlap another
   block or the heap's end. A call that makes room is refused only if no bay will do either. So if
   you lend every block's handle, it's refused only when `usage` shows too few free bytes. A refusal
-  leaves every block and handle as it was.
+  leaves every block and handle as it was, and a refused join gives the second handle back.
 - **The audit is complete and true.** It lists every block, and shows each gap as one hole. `usage`
   has the right totals, and `allocate` accepts just the sizes up to its `largest_allocation`.
 - **Freeing everything restores the largest block** that the capacity allows.
@@ -184,33 +230,35 @@ and runs of calls.
 
 ### Where the proofs stop
 
-- **Capacity.** Stet proves generic code for one capacity at a time. The searches, moves, packing
-  and headers in src/ are proved for all of them, and the calls that put those together are proved
-  for 1, 2,048 and 65,536 bytes. If a claim of yours relies on a call, `stet prove` in your project
-  proves what it relies on for your capacity. `stet build` doesn't.
+- **Capacity.** Stet proves generic code for one capacity at a time. The searches, moves, joins,
+  packing and headers in src/ are proved for all of them, and the calls that put those together are
+  proved for 1, 2,048 and 65,536 bytes. If a claim of yours relies on a call, `stet prove` in your
+  project proves what it relies on for your capacity. `stet build` doesn't.
 - **Another heap's handle.** Once a heap is given one, don't rely on the list above. Every index and
   sum is still proved to be in range, so no call reaches outside the heap's bytes.
 
 ## What's checked at run time
 
 A handle has to point at what reads as a block's header, and each block or hole that's read has to
-end inside the heap. A resize that makes room also has to find its block by walking the headers.
-Otherwise the call panics with "a handle was used with a heap that it didn't come from". That's the
-one panic that `stet add` reports. It doesn't catch every such handle.
+end inside the heap. A resize that makes room also has to find its block by walking the headers, and
+a join's blocks still have to fit the room that its search found. Otherwise the call panics with "a
+handle was used with a heap that it didn't come from". That's the one panic that `stet add` reports.
+It doesn't catch every such handle.
 
 ## What's only tested
 
 - A double free, a use after free, and copying, forging or changing a handle don't compile. Nor does
-  copying a heap, keeping its contents or its audit across a change, or resizing a handle while it's
-  in the table that's lent (test/misuse.sh).
+  copying a heap, keeping its contents or its audit across a change, resizing a handle while it's in
+  the table that's lent, joining a block to itself, or using the second handle after a join
+  (test/misuse.sh).
 - A heap takes two bytes beyond its capacity, a handle takes two, and an optional one four
   (tests/footprint.tests).
 - A search skips the blocks that are packed at the bottom, even just after a `pack`. Only speed
   depends on that (tinyheap.tests).
 - The calls at some other capacities. tests/against_model.tests compares every block and hole with a
   plain model after each step. It tries each allocation, resize and `pack` in every layout of a
-  seven-byte heap, with any blocks pinned, and random runs in heaps of 24, 245, 2,048, 2,294 and
-  65,536 bytes.
+  seven-byte heap, with any blocks pinned, each join in every layout of a nine-byte heap, and random
+  runs in heaps of 24, 245, 2,048, 2,294 and 65,536 bytes.
 
 The timings above were measured by hand. Nothing checks them, or that `free` and `bytes` take
 constant time. The stack was measured by hand too. A C library of the four calls that move lent

@@ -263,4 +263,4 @@ It doesn't catch every such handle.
 The timings above were measured by hand. Nothing checks them, or that `free` and `bytes` take
 constant time. The stack was measured by hand too. A C library of the four calls that move lent
 blocks needed 528 bytes for its own frames, both at 2,048 bytes with 64 slots and at 65,536 bytes
-with 2,048 slots.
+with 2,048 slots. One of `join` needed 352 bytes at the smaller size, and 368 at the larger.

@@ -195,23 +195,26 @@ with the number of blocks times the number of slots, and a longer table than tho
 
 ## What's proved
 
-These hold after any run of calls, as long as each handle is used with its own heap.
+These hold after any run of calls, as long as each handle is used with its own heap. They're proved
+for heaps of 1, 2,048 and 65,536 bytes. For other capacities, see "Where the proofs stop".
 
 - **Blocks and holes cover the heap,** with no gap or overlap. Each block has exactly the size that
   was asked for, and the shortest header for it.
 - **No call harms another block,** or moves one that wasn't lent. `bytes` gives exactly a block's
   contents, and whatever you write there changes no other block, even if it looks like a header.
 - **`allocate` takes the lowest place that overlaps no block,** and fills it with zeros.
-- **A search merges all the neighboring holes that it passes.** That's the search for the lowest
-  place, which `resize` and `join` only make if the space beside their block isn't enough.
+- **The search for the lowest place merges all the neighboring holes that it passes.** That's proved
+  of `allocate`. `resize` and `join` use the same search when the space beside their block isn't
+  enough, but no claim says that they do. Only speed depends on merging.
 - **`resize` keeps the contents that still fit,** and pads them with zeros. The block stays where it
   is if it can, then slides to the start of the free space before it, and only then takes the lowest
   place that fits. Shrinking always works.
 - **A joined block holds exactly the first block's bytes and then the second's.** It goes where
-  freeing the second and resizing the first would put it, and no other block moves or changes. What
-  it doesn't cover of the two old blocks is free. Two blocks that touch can always be joined.
-- **A pinned block never moves or changes,** and each lent handle still leads to its own block, with
-  the same size and bytes. The block that's being resized keeps its contents as with `resize`.
+  freeing the second and resizing the first would put it, and no other block moves or changes. Any
+  space that the two blocks leave behind is free. Two blocks that touch can always be joined.
+- **Packing and making room never move or change a pinned block,** and each lent handle still leads
+  to its own block, with the same size and bytes. `resize_making_room` keeps its block's contents as
+  `resize` does.
 - **Packing and making room put each block where "Making room" says,** and move no other. `pack`
   leaves each bay's free bytes as one hole, and counts the blocks that moved. A block that's
   allocated by making room is filled with zeros.
@@ -230,10 +233,12 @@ and runs of calls.
 
 ### Where the proofs stop
 
-- **Capacity.** Stet proves generic code for one capacity at a time. The searches, moves, joins,
-  packing and headers in src/ are proved for all of them, and the calls that put those together are
-  proved for 1, 2,048 and 65,536 bytes. If a claim of yours relies on a call, `stet prove` in your
+- **Other capacities.** The searches, moves, joins, packing and headers in src/ are proved for every
+  capacity. The calls that put those together are proved for just the three above, since Stet proves
+  them for one capacity at a time. If a claim of yours relies on a call, `stet prove` in your
   project proves what it relies on for your capacity. `stet build` doesn't.
+- **A negative size.** A size is a `Size`, from 0 to 2^56. Passing an `Int` that turns out to be
+  outside that range panics in your own code, and isn't a `NoRoom`.
 - **Another heap's handle.** Once a heap is given one, don't rely on the list above. Every index and
   sum is still proved to be in range, so no call reaches outside the heap's bytes.
 

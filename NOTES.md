@@ -1,11 +1,5 @@
 # Notes
 
-## Open questions
-- The ticket for `join` says that I give up the second handle, and doesn't say what becomes of it
-  when the join is refused. Dropping it would pin its block for good, against rules 3 and 6. So the
-  refusal hands it back, which makes it a `NoRoomToJoin` and not a plain `NoRoom`. Is that the form
-  that you want?
-
 ## Rules that always hold
 These assume that I use each handle with the heap that it came from, and lend it only to that heap.
 

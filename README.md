@@ -78,7 +78,7 @@ fn receive(edit heap: TinyHeap<20>, fragment: [u8]) -> Block {
   block
 }
 
-fn main() {
+fn main() -> u8 {
   // The fragments arrive out of order, and fill the heap.
   var heap = TinyHeap<20>(), fragments: [Block?; 2] = [none, none]
   fragments[0] = receive(edit heap, "ents, ")
@@ -88,13 +88,17 @@ fn main() {
   for edit slot in fragments {
     fragment = slot.take() else panic("a fragment is missing")
     heap.join(edit message, fragment) catch refusal {
+      Console.print("a join was refused: {refusal}")
       slot = take refusal.second  // Keep its handle, to try again or to free it.
       break
     }
   }
 
-  Console.print(heap.bytes(message).utf8_lossy())
+  // While any fragment is left in the table, `message` holds only the start of the message.
+  is_whole = fragments.all(slot => slot is none)
+  if is_whole { Console.print(heap.bytes(message).utf8_lossy()) }
   for region in heap.audit() { Console.print("{region.offset} {region.span} {region.kind}") }
+  if is_whole { 0 } else { 1 }
 }
 ```
 ```text

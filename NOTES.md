@@ -25,6 +25,8 @@ These assume that I use each handle with the heap that it came from, and lend it
 13. A joined block holds exactly the first block's bytes and then the second's, and no other block
     moves or changes.
 14. Two blocks that touch can always be joined, in either order, even in a full heap.
+15. If all the free bytes add up to too few, a call that makes room is refused after a few walks
+    over the headers, however long my table is.
 
 ## Other rules
 - A heap has 1 to 65,536 bytes, which is as far as a two-byte handle reaches.

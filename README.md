@@ -197,6 +197,10 @@ x86-64 core, bench/main.stet measured about this for each call:
 There's no memory in which to index a table, so packing searches it for each block. Its time grows
 with the number of blocks times the number of slots, and a longer table than those is slower still.
 
+A call that makes room adds up the heap's free bytes before it reads the table. If they're fewer
+than the size and its header, or for a resize than the block's growth, it's refused at once. If
+they're enough but no one bay will do, the refusal can take as long as packing.
+
 ## What's proved
 
 These hold after any run of calls, as long as each handle is used with its own heap. They're proved
@@ -226,6 +230,9 @@ for heaps of 1, 2,048 and 65,536 bytes. For other capacities, see "Where the pro
   block or the heap's end. A call that makes room is refused only if no bay will do either. So if
   you lend every block's handle, it's refused only when `usage` shows too few free bytes. A refusal
   leaves every block and handle as it was, and a refused join gives the second handle back.
+- **A refusal for too few free bytes is quick, however long the table is.** For each byte of the
+  heap, `allocate_making_room` then takes at most 4 steps, and `resize_making_room` 6. A step is
+  Stet's measure of work, which here is one turn of a loop.
 - **The audit is complete and true.** It lists every block, and shows each gap as one hole. `usage`
   has the right totals, and `allocate` accepts just the sizes up to its `largest_allocation`.
 - **Freeing everything restores the largest block** that the capacity allows.
@@ -249,10 +256,10 @@ and runs of calls.
 ## What's checked at run time
 
 A handle has to point at what reads as a block's header, and each block or hole that's read has to
-end inside the heap. A resize that makes room also has to find its block by walking the headers, and
-a join's blocks still have to fit the room that its search found. Otherwise the call panics with "a
-handle was used with a heap that it didn't come from". That's the one panic that `stet add` reports.
-It doesn't catch every such handle.
+end inside the heap. A resize that looks for a bay also has to find its block by walking the
+headers, and a join's blocks still have to fit the room that its search found. Otherwise the call
+panics with "a handle was used with a heap that it didn't come from". That's the one panic that
+`stet add` reports. It doesn't catch every such handle.
 
 ## What's only tested
 
@@ -264,6 +271,8 @@ It doesn't catch every such handle.
   (tests/footprint.tests).
 - A search skips the blocks that are packed at the bottom, even just after a `pack`. Only speed
   depends on that (tinyheap.tests).
+- In a full heap of 65,536 bytes, a call that makes room is refused within 0.1 s
+  (test/quick_refusals.sh).
 - The calls at some other capacities. tests/against_model.tests compares every block and hole with a
   plain model after each step. It tries each allocation, resize and `pack` in every layout of a
   seven-byte heap, with any blocks pinned, each join in every layout of a nine-byte heap, and random

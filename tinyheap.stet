@@ -399,6 +399,10 @@ pub fn TinyHeap.allocate_making_room<capacity>(edit self, size: Size, edit lent:
       loans.one_bay(was.memory, lent, capacity)
     }
 
+    // Looking for a bay searches the table for each block, so it's skipped if none could do.
+    proof if is_fair { loans.no_bay_has_more_room(@memory, lent, size) }
+    if @usage().free_bytes < header.span_for(size) { fail refusal }
+
     room = bays.make_room(edit @memory, edit lent, size) else fail refusal
     rooms.place_block(edit @memory, room, size)
     @reset_search_start()
@@ -492,6 +496,15 @@ pub fn TinyHeap.resize_making_room<capacity>(
     proof if is_fair and every at in 0..capacity { at == from or not was.is_pinned(lent, at) } {
       loans.one_bay(was.memory, lent, from)
     }
+
+    // As for an allocation, this spares a hopeless call the searches of the table.
+    proof if is_fair {
+      loans.no_bay_has_more_room(@memory, lent, size)
+      loans.own_bay_has_no_more_room(@memory, lent, from, size)
+    }
+
+    growth = header.span_for(size) - header.block_span(@memory, block.offset)
+    if @usage().free_bytes < growth { fail refusal }
 
     resized = bays.resize(edit @memory, edit lent, block.offset, size)
     proof if is_fair {

@@ -2,7 +2,7 @@
 // compiled.
 import ./format { contents, end_of, is_resized, shortest_span }
 import ./handles { Block, offset_at }
-import ./layout { is_block, is_boundary, is_free, is_tiled, same_block, same_blocks }
+import ./layout { is_block, is_boundary, is_free, is_stretch, is_tiled, same_block, same_blocks }
 
 // Whether memory is tiled, and each handle in the table leads to a block of its own.
 pub spec fn is_fair(memory: [u8], lent: [Block?]) -> Bool {
@@ -264,6 +264,57 @@ pub proof fn one_bay(memory: [u8], lent: [Block?], spared: Int) {
   claim block_bytes(memory, 0) == 0
 }
 
+// A block that fits in a bay needs no more than all the free bytes.
+pub proof fn no_bay_has_more_room(memory: [u8], lent: [Block?], size: Int) {
+  require is_tiled(memory)
+
+  claim if lowest_bay_end(memory, lent, size) is not none {
+    shortest_span(size) <= memory.size - block_bytes(memory, memory.size)
+  }
+
+  if lowest_bay_end(memory, lent, size) is some(end) {
+    start_of_bay(memory, lent, end, end)
+    free_bytes_of_part(memory, lent, bay_start(memory, lent, end), end)
+  }
+}
+
+// Nor does a block that grows in its own bay.
+pub proof fn own_bay_has_no_more_room(memory: [u8], lent: [Block?], block: Int, size: Int) {
+  require is_tiled(memory), is_block(memory, block)
+
+  claim if own_bay_has_room(memory, lent, block, size) {
+    growth(memory, block, size) <= memory.size - block_bytes(memory, memory.size)
+  }
+
+  start_of_bay(memory, lent, block, block)
+  free_bytes_of_part(memory, lent, bay_start(memory, lent, block), own_bay_end(memory, lent, block))
+}
+
+// No stretch has more free bytes than the whole of memory.
+proof fn free_bytes_of_part(memory: [u8], lent: [Block?], start: Int, end: Int) {
+  require is_stretch(memory, start, end)
+
+  claim end - start - (block_bytes(memory, end) - block_bytes(memory, start))
+    <= memory.size - block_bytes(memory, memory.size)
+
+  blocks_fit(memory, lent, 0, start)
+  blocks_fit(memory, lent, end, memory.size)
+  prove block_bytes(memory, 0) == 0 by { unfold block_bytes(memory, 0) 1 }
+}
+
+// The blocks in a stretch take no more bytes than it has.
+proof fn blocks_fit(memory: [u8], lent: [Block?], start: Int, end: Int) {
+  require is_stretch(memory, start, end)
+  decreases end - start
+
+  claim block_bytes(memory, end) - block_bytes(memory, start) <= end - start
+
+  if start < end {
+    passing_a_region(memory, lent, start)
+    blocks_fit(memory, lent, end_of(memory, start), end)
+  }
+}
+
 // Between two boundaries with no pinned block between them, the bay is the same, and the blocks
 // take no more bytes than there are.
 pub proof fn within_a_bay(memory: [u8], lent: [Block?], start: Int, end: Int) {
@@ -305,6 +356,7 @@ proof fn start_of_bay(memory: [u8], lent: [Block?], at: Int, boundary: Int) {
   spec start = bay_start(memory, lent, at)
 
   claim 0 <= start <= boundary and not is_free(memory, start - 1, start)
+  claim is_boundary(memory, start)
   claim every other in 0..at {
     if is_pinned(memory, lent, other) { end_of(memory, other) <= start }
   }

@@ -201,3 +201,35 @@ test "a longer header counts as growth" {
   expect lent[0] is some(moved) and moved.offset == 246 and heap.bytes(moved) == g_contents
   expect heap.audit().map(region => region.span) == [246, 1802]
 }
+
+// Fills a heap of 60 with blocks of size 4, frees those at 0 and 10, and returns the other handles.
+fn leave_ten_bytes(edit heap: TinyHeap<60>) -> List<Block?> {
+  var slots = List<Block?>()
+  blocks = List.filled_by(12, _ => heap.allocate(4))
+  for block in take blocks {
+    if block.offset is 0 | 10 { heap.free(block) } else { slots.push(block) }
+  }
+
+  slots
+}
+
+test "an allocation is refused if it's one byte more than is free, with its header" {
+  var heap = TinyHeap<60>(), slots = leave_ten_bytes(edit heap)
+  (regions, offsets) = (heap.audit().list(), slots.map(slot => slot?.offset))
+  expect heap.allocate_making_room(10, edit slots) fails NoRoom { size: 10 }
+  expect heap.audit().list() == regions and slots.map(slot => slot?.offset) == offsets
+
+  expect heap.allocate_making_room(9, edit slots).offset == 50 and heap.usage().free_bytes == 0
+}
+
+test "a resize is refused if its growth is one byte more than is free" {
+  var heap = TinyHeap<60>(), slots = leave_ten_bytes(edit heap)
+  var last = slots.remove(slots.size - 1) else panic("the slot is empty")
+  (regions, offsets) = (heap.audit().list(), slots.map(slot => slot?.offset))
+  expect heap.resize_making_room(edit last, 15, edit slots) fails NoRoom { size: 15 }
+  expect heap.audit().list() == regions and slots.map(slot => slot?.offset) == offsets
+  expect last.offset == 55
+
+  heap.resize_making_room(edit last, 14, edit slots)
+  expect last.offset == 45 and heap.usage().free_bytes == 0
+}

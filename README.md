@@ -190,6 +190,7 @@ x86-64 core, bench/main.stet measured about this for each call:
 | Random calls on blocks of up to 31 bytes | 150 ns | 2.7 µs |
 | The longest search, with a header in every byte | 4 µs | 150 µs |
 | The longest search for a `join`, in such a heap | 14 µs | 340 µs |
+| The longest refusal for too few free bytes, in such a heap | 20 µs | 570 µs |
 | The slowest `pack`, with a header in every byte and a table of as many slots | 2.7 ms | 2.9 s |
 | `allocate_making_room`, moving nearly all of such a heap | 4.7 ms | 4.5 s |
 | `resize_making_room`, moving nearly all of such a heap | 6.7 ms | 6.8 s |

@@ -131,6 +131,18 @@ fn one_long_bay<capacity>() -> Crowd<capacity> {
   })
 }
 
+// Every other byte is a hole, so each of the walks before the refusal is as long as it can be.
+fn longest_hopeless_resize<capacity>() -> Int {
+  var crowd = Crowd<capacity>(at => if at % 2 == 0 { :freed } else { :lent }), refusals = 0
+  for _ in 0..(1 << 26) / capacity {
+    crowd.heap.resize_making_room(edit crowd.last, 1 << 56, edit crowd.lent) catch _ {
+      refusals += 1
+    }
+  }
+
+  refusals
+}
+
 // Each call needs a heap of its own, and those are made before the clock starts.
 fn measure_packing<capacity>() {
   calls = max((1 << 28) / (capacity * capacity), 1)
@@ -162,6 +174,7 @@ fn measure_all<capacity>() {
   measure("fill with empty blocks, then free", () => fill_and_empty<capacity>())
   measure("the longest search", () => longest_search<capacity>())
   measure("the longest search for a join", () => longest_join_search<capacity>())
+  measure("a refusal for too few free bytes", () => longest_hopeless_resize<capacity>())
   measure_packing<capacity>()
 }
 

@@ -1,16 +1,28 @@
 #!/bin/sh
-# Checks what a handle from another heap does, when it doesn't point at a block.
+# Checks what a handle from another heap does, where the heap can tell.
 set -eu
 mkdir -p tmp
 trap 'rm -f tmp/stray.stet' EXIT
 
+# Runs the program on standard input, which has to panic.
+expect_panic() {
+  cat > tmp/stray.stet
+  if report=$(stet run tmp/stray.stet 2>&1); then
+    printf 'There was no panic in:\n%s\n%s\n' "$(cat tmp/stray.stet)" "$report"
+    exit 1
+  fi
+  echo "$report"
+  echo "$report" | grep -qF "a handle was used with a heap that it didn't come from"
+}
+
+# The handle doesn't point at a block.
 for call in \
   'other.free(block)' \
   'other.resize_making_room(edit block, 8, edit lent)' \
   'other.join(edit block, heap.allocate(0))' \
   'block = other.allocate(4); if lent[0].take() is some(stray) { other.join(edit block, stray) }'
 do
-  cat > tmp/stray.stet <<END
+  expect_panic <<END
 import tinyheap { Block, TinyHeap }
 
 fn main() {
@@ -20,7 +32,18 @@ fn main() {
   $call
 }
 END
-  if report=$(stet run tmp/stray.stet 2>&1); then exit 1; fi
-  echo "$report"
-  echo "$report" | grep -qF "a handle was used with a heap that it didn't come from"
+done
+
+# A join's two handles have one offset. At the larger size, the joined block wouldn't fit.
+for size in 4 40; do
+  expect_panic <<END
+import tinyheap { TinyHeap }
+
+fn main() {
+  var heap = TinyHeap<64>(), other = TinyHeap<64>(), block = heap.allocate($size)
+  heap.bytes(block)[..4].copy_from("tiny")
+  heap.join(edit block, other.allocate($size))
+  Console.print(heap.bytes(block).utf8_lossy())
+}
+END
 done

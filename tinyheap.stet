@@ -216,6 +216,9 @@ pub fn TinyHeap.join<capacity>(edit self, edit first: Block, take second: Block)
   spec is_fair = was.owns(old first) and was.owns(old second) and from != other
   spec joined = was.contents(from) + was.contents(other)
 
+  // Wherever the handles came from, a call that doesn't panic was given two different offsets.
+  claim from != other
+
   // The joined block has just the bytes of the two, leaves nothing behind, and harms no other.
   claim if is_fair { @owns(first) }
   claim if is_fair and succeeds { @contents(first.offset) == joined }

@@ -32,7 +32,8 @@ These assume that I use each handle with the heap that it came from, and lend it
 - A heap has 1 to 65,536 bytes, which is as far as a two-byte handle reaches.
 - No block takes exactly 245 or 2,294 bytes. In a heap or a hole of that length, the largest block
   keeps its shortest header, and the odd byte stays a hole.
-- A heap needn't recognize its own handles, lent ones included, since that would cost bytes.
+- A heap needn't recognize its own handles, lent ones included, since that would cost bytes. But a
+  join of two handles with one offset always panics, even if it would have had no room.
 - Dropping a handle is legal, since some blocks are kept for good. Its block is then pinned.
 - A resize to size 0 keeps the block, which then takes one byte. Only `free` gives it up, or
   a join in which it's the second block.

@@ -252,15 +252,16 @@ and runs of calls.
 - **A negative size.** A size is a `Size`, from 0 to 2^56. Passing an `Int` that turns out to be
   outside that range panics in your own code, and isn't a `NoRoom`.
 - **Another heap's handle.** Once a heap is given one, don't rely on the list above. Every index and
-  sum is still proved to be in range, so no call reaches outside the heap's bytes.
+  sum is still proved to be in range, so no call reaches outside the heap's bytes. It's also proved
+  that a join of two handles with one offset is neither made nor refused, since it panics.
 
 ## What's checked at run time
 
 A handle has to point at what reads as a block's header, and each block or hole that's read has to
 end inside the heap. A resize that looks for a bay also has to find its block by walking the
-headers, and a join's blocks still have to fit the room that its search found. Otherwise the call
-panics with "a handle was used with a heap that it didn't come from". That's the one panic that
-`stet add` reports. It doesn't catch every such handle.
+headers. A join's two handles have to have different offsets, and its blocks still have to fit the
+room that its search found. Otherwise the call panics with "a handle was used with a heap that it
+didn't come from". That's the one panic that `stet add` reports. It doesn't catch every such handle.
 
 ## What's only tested
 

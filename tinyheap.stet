@@ -258,6 +258,9 @@ pub fn TinyHeap.join<capacity>(edit self, edit first: Block, take second: Block)
   claim never panics except [header.wrong_heap]
   claim before header.wrong_heap() { not is_fair }
 
+  // No two of a heap's own handles have the same offset.
+  if first.offset == second.offset { header.wrong_heap() }
+
   size = joins.joined_size(@memory, first.offset, second.offset)
   proof if is_fair { joins.touching_blocks_have_room(@memory, from, other) }
   room = @room_to_join(first.offset, second.offset, size) else fail NoRoomToJoin { size, second }

@@ -124,8 +124,8 @@ fn check_inside(memory: [u8], end: Int) {
   if end > memory.size { wrong_heap() }
 }
 
-// The package's only panic. A header that makes no sense means that this call or an earlier one was
-// given another heap's handle.
+// The package's only panic. A header that makes no sense, or two handles with one offset, means
+// that this call or an earlier one was given another heap's handle.
 pub fn wrong_heap() -> never {
   panic("a handle was used with a heap that it didn't come from")
 }

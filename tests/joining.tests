@@ -164,3 +164,26 @@ test "two blocks that touch are joined in a full heap, in either order and with 
     expect high.offset == if low_bytes.is_empty() { 1 } else { 0 }
   }
 }
+
+// "aaaa", "bbbb" and "cccc", at 0, 5 and 10.
+fn three_blocks(edit heap: TinyHeap<64>) -> List<Block> {
+  ["aaaa", "bbbb", "cccc"].map(text => store(edit heap, text))
+}
+
+fn listing(heap: TinyHeap<64>, list: [Block]) -> List<Text> {
+  list.map(block => "{block.offset} {heap.bytes(block).utf8_lossy()}")
+}
+
+// README.md warns of this, so it has to change if Stet's order of evaluation does.
+test "a removal inside the call happens before the first block is looked up" {
+  var heap = TinyHeap<64>(), list = three_blocks(edit heap)
+  heap.join(edit list[1], list.remove(0))
+  expect listing(heap, list) == ["5 bbbb", "10 ccccaaaa"]
+}
+
+test "two items of a list are joined by removing the second, and then finding the first" {
+  var heap = TinyHeap<64>(), list = three_blocks(edit heap)
+  second = list.remove(0)
+  heap.join(edit list[0], second)
+  expect listing(heap, list) == ["0 bbbbaaaa", "10 cccc"]
+}

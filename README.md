@@ -107,6 +107,35 @@ fragments, joined
 18 2 hole
 ```
 
+**If both handles are in one list, don't remove the second inside the call:** Stet looks up the
+first after the removal, so `heap.join(edit list[1], list.remove(0))` adds to the block that was
+item 2. Remove the second beforehand, and then give the first by the index that it has now.
+
+```stet
+import boards/tinyheap { Block, TinyHeap }
+
+fn main() {
+  var heap = TinyHeap<64>(), list = List<Block>()
+  for text in ["aaaa", "bbbb", "cccc"] {
+    block = heap.allocate(text.size)
+    heap.bytes(block).copy_from(text)
+    list.push(block)
+  }
+
+  second = list.remove(0)  // "bbbb" was item 1, and is now item 0.
+  heap.join(edit list[0], second) catch refusal {
+    Console.print("a join was refused: {refusal}")
+    list.insert(0, take refusal.second)
+  }
+
+  for block in list { Console.print("{block.offset} {heap.bytes(block).utf8_lossy()}") }
+}
+```
+```text
+0 bbbbaaaa
+10 cccc
+```
+
 ## Making room
 
 Holes scatter, so `allocate` and `resize` may refuse you while much of the heap is free. To let the
@@ -273,6 +302,9 @@ didn't come from". That's the one panic that `stet add` reports. It doesn't catc
   (tests/footprint.tests).
 - A search skips the blocks that are packed at the bottom, even just after a `pack`. Only speed
   depends on that (tinyheap.tests).
+- The examples print what's shown (test/readme.sh). With a shorter last fragment and empty blocks
+  between the fragments, the first example of joining shows the whole message or else reports a
+  refusal, and loses no handle (test/refused_join.sh).
 - In a full heap of 65,536 bytes, a call that makes room is refused within 0.1 s
   (test/quick_refusals.sh).
 - The calls at some other capacities. tests/against_model.tests compares every block and hole with a

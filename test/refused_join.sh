@@ -1,5 +1,5 @@
 #!/bin/sh
-# Runs README.md's example of joining in heaps where a join may be refused, since people copy it.
+# Runs README.md's first example of joining where a join may be refused, since people copy it.
 set -eu
 mkdir -p tmp
 trap 'rm -f tmp/refused_join.stet tmp/refused_join' EXIT

@@ -108,7 +108,6 @@ pub fn usage(memory: [u8]) -> Usage {
   var totals = Usage {}, longest_hole = 0
   spec var longest_start = 0
   for region in regions(memory) {
-    invariant _rest.memory == memory and totals.largest_allocation is none
     invariant totals.content_bytes + totals.header_bytes + totals.free_bytes == _rest.at
     invariant if is_tiled(memory) { _rest.is_valid() and counts_blocks(totals, memory, _rest.at) }
     invariant if is_tiled(memory) { is_free(memory, longest_start, longest_start + longest_hole) }

@@ -286,7 +286,6 @@ pub proof fn own_bay_has_no_more_room(memory: [u8], lent: [Block?], block: Int, 
     growth(memory, block, size) <= memory.size - block_bytes(memory, memory.size)
   }
 
-  start_of_bay(memory, lent, block, block)
   free_bytes_of_part(memory, lent, bay_start(memory, lent, block), own_bay_end(memory, lent, block))
 }
 
@@ -299,7 +298,6 @@ proof fn free_bytes_of_part(memory: [u8], lent: [Block?], start: Int, end: Int) 
 
   blocks_fit(memory, lent, 0, start)
   blocks_fit(memory, lent, end, memory.size)
-  prove block_bytes(memory, 0) == 0 by { unfold block_bytes(memory, 0) 1 }
 }
 
 // The blocks in a stretch take no more bytes than it has.

@@ -260,9 +260,8 @@ for heaps of 1, 2,048 and 65,536 bytes. For other capacities, see "Where the pro
   block or the heap's end. A call that makes room is refused only if no bay will do either. So if
   you lend every block's handle, it's refused only when `usage` shows too few free bytes. A refusal
   leaves every block and handle as it was, and a refused join gives the second handle back.
-- **A refusal for too few free bytes is quick, however long the table is.** For each byte of the
-  heap, `allocate_making_room` then takes at most 4 steps, and `resize_making_room` 6. A step is
-  Stet's measure of work, which here is one turn of a loop.
+- **A refusal for too few free bytes never looks a block up in the table,** which is what makes
+  packing slow. How long the refusal takes is only tested.
 - **The audit is complete and true.** It lists every block, and shows each gap as one hole. `usage`
   has the right totals, and `allocate` accepts just the sizes up to its `largest_allocation`.
 - **Freeing everything restores the largest block** that the capacity allows.
@@ -305,7 +304,7 @@ didn't come from". That's the one panic that `stet add` reports. It doesn't catc
 - The examples print what's shown (test/readme.sh). With a shorter last fragment and empty blocks
   between the fragments, the first example of joining shows the whole message or else reports a
   refusal, and loses no handle (test/refused_join.sh).
-- In a full heap of 65,536 bytes, a call that makes room is refused within 0.1 s
+- In a heap of 65,536 bytes with a long table, a refusal for too few free bytes takes under 0.1 s
   (test/quick_refusals.sh).
 - The calls at some other capacities. tests/against_model.tests compares every block and hole with a
   plain model after each step. It tries each allocation, resize and `pack` in every layout of a

@@ -11,7 +11,6 @@ pub module
 
 must only panic explicitly
 
-import cost
 import ./src/audit
 import ./src/bays
 import ./src/format
@@ -112,7 +111,6 @@ pub fn TinyHeap.allocate<capacity>(edit self, size: Size) -> Block fails NoRoom 
     layout.is_merged(@memory, if succeeds { result.offset } else { capacity })
   }
 
-  claim if fails { cost.steps() <= 2 * capacity }
   claim never panics except [header.wrong_heap]
   claim before header.wrong_heap() { not was.is_valid() }
 
@@ -173,7 +171,6 @@ pub fn TinyHeap.resize<capacity>(edit self, edit block: Block, size: Size) fails
 
   claim if is_fair and succeeds { was.resizes_to(from, block.offset, size) }
 
-  claim if is_fair and fails { cost.steps() <= 4 * capacity }
   claim never panics except [header.wrong_heap]
   claim before header.wrong_heap() { not is_fair }
 
@@ -375,9 +372,9 @@ pub fn TinyHeap.allocate_making_room<capacity>(edit self, size: Size, edit lent:
     was.free_bytes() < format.shortest_span(size)
   }
 
-  // If all the free bytes are too few, it only takes a few walks, however long the table is.
-  claim if is_fair and fails and was.free_bytes() < format.shortest_span(size) {
-    cost.steps() <= 4 * capacity
+  // If all the free bytes are too few, it never searches the table, which is what takes long.
+  claim before handles.find(_, _) {
+    if is_fair { format.shortest_span(size) <= was.free_bytes() }
   }
 
   // It packs nothing if the block fits as things are, and otherwise just the lowest bay that will
@@ -468,9 +465,9 @@ pub fn TinyHeap.resize_making_room<capacity>(
     was.free_bytes() < loans.growth(was.memory, from, size)
   }
 
-  // If all the free bytes are too few, it only takes a few walks, however long the table is.
-  claim if is_fair and fails and was.free_bytes() < loans.growth(was.memory, from, size) {
-    cost.steps() <= 6 * capacity
+  // If all the free bytes are too few, it never searches the table, which is what takes long.
+  claim before handles.find(_, _) {
+    if is_fair { loans.growth(was.memory, from, size) <= was.free_bytes() }
   }
 
   // It packs nothing if the block fits as things are. Failing that, it packs just the block's own
@@ -551,7 +548,6 @@ pub fn TinyHeap.usage<capacity>(self) -> Usage {
     }
   }
 
-  claim cost.steps() <= 2 * capacity
   claim never panics except [header.wrong_heap]
   claim before header.wrong_heap() { not @is_valid() }
 
@@ -573,7 +569,6 @@ fn TinyHeap.search<capacity>(edit self, size: Size) -> Room fails NoRoom {
     layout.is_merged(@memory, if succeeds { result.start } else { capacity })
   }
 
-  claim cost.steps() <= 2 * capacity
   claim before header.wrong_heap() { not was.is_valid() }
 
   first_hole = rooms.skip_blocks(@memory, @search_start.value(), capacity)

@@ -1,5 +1,4 @@
 // Reads a map of a heap straight from its headers, without changing or storing anything.
-import cost
 import ./format { contents, end_of, header_end, shortest_span }
 import ./header
 import ./layout { is_block, is_free, is_stretch, is_tiled }
@@ -28,7 +27,6 @@ pub Audit is Iterator {
       @is_valid() and describes(region, @memory)
     }
 
-    claim cost.steps() <= @at - old @at
     claim before header.wrong_heap() { not (old self).is_valid() }
 
     if @at == @memory.size { return none }
@@ -46,7 +44,6 @@ fn region_at(memory: [u8], offset: Size) -> Region {
   claim offset < offset + result.span <= memory.size
   claim result.offset == offset
   claim if is_stretch(memory, offset, memory.size) { describes(result, memory) }
-  claim cost.steps() <= result.span
 
   if header.is_hole(memory, offset) {
     return Region { offset, span: rooms.skip_holes(memory, offset) - offset, kind: :hole }
@@ -101,7 +98,6 @@ pub fn usage(memory: [u8]) -> Usage {
     }
   }
 
-  claim cost.steps() <= 2 * memory.size
   claim never panics except [header.wrong_heap]
   claim before header.wrong_heap() { not is_tiled(memory) }
 

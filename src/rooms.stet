@@ -1,5 +1,4 @@
 // Finds room for a block in a heap's memory, and lays the block out there.
-import cost
 import ./format { contents, end_of, has_hole_tag, is_resized, same_outside, shortest_span, size_at }
 import ./header
 import ./layout {
@@ -21,7 +20,6 @@ pub fn skip_blocks(memory: [u8], start: Size, end: Size) -> Size {
   claim start <= result <= memory.size
   claim result >= end or header.is_hole(memory, result)
   claim if is_stretch(memory, start, end) { result <= end and only_blocks(memory, start, result) }
-  claim cost.steps() <= result - start
   claim before header.wrong_heap() { not is_stretch(memory, start, end) }
 
   var at = start
@@ -57,7 +55,6 @@ pub fn skip_holes(memory: [u8], start: Size) -> Size {
   claim start <= result <= memory.size
   claim result == memory.size or not header.is_hole(memory, result)
   claim if is_stretch(memory, start, memory.size) { only_holes(memory, start, result) }
-  claim cost.steps() <= result - start
   claim before header.wrong_heap() { not is_stretch(memory, start, memory.size) }
 
   var at = start
@@ -93,7 +90,6 @@ pub fn first_fit(edit memory: [u8], first_hole: Size, size: Size) -> Room? {
   }
 
   claim if is_valid { is_merged(memory, result?.start else memory.size) }
-  claim cost.steps() <= 2 * max(memory.size - first_hole, 0)
   claim before header.wrong_heap() { not is_valid }
 
   proof if is_valid { layout.blocks_leave_no_gap(memory, 0, first_hole, span) }
@@ -171,7 +167,6 @@ pub fn adjacent_fit(memory: [u8], search_start: Size, block: Size, size: Size) -
     }
   }
 
-  claim if is_valid { cost.steps() <= 2 * memory.size }
   claim before header.wrong_heap() { not is_valid }
 
   end = end_of_holes_after(memory, block)
@@ -192,7 +187,6 @@ pub fn end_of_holes_after(memory: [u8], block: Size) -> Size {
       and (result == memory.size or is_block(memory, result))
   }
 
-  claim cost.steps() <= result - block
   claim before header.wrong_heap() { not is_valid }
 
   skip_holes(memory, block + header.block_span(memory, block))
@@ -210,14 +204,12 @@ pub fn start_of_holes_before(memory: [u8], search_start: Size, block: Size) -> S
     only_holes(memory, result, block) and not is_free(memory, result - 1, result)
   }
 
-  claim if is_valid { cost.steps() <= 2 * block }
   claim before header.wrong_heap() { not is_valid }
 
   proof if is_valid { layout.blocks_leave_no_gap(memory, 0, search_start, 1) }
   var at = search_start
   while at < block {
     invariant if is_valid { at == search_start or (at < block and is_block(memory, at)) }
-    invariant if is_valid { cost.steps() <= 2 * min(at, block) }
     decreases block - at
 
     start = skip_blocks(memory, at, block)

@@ -1,70 +1,28 @@
 // Examples of joining two blocks into one.
 import tinyheap { Block, NoRoomToJoin, TinyHeap }
-
-// The offset and the span of each hole.
-fn holes<capacity>(heap: TinyHeap<capacity>) -> List<(Int, Int)> {
-  heap.audit().filter(region => region.kind is :hole).map(hole => (hole.offset, hole.span))
-}
-
-fn store<capacity>(edit heap: TinyHeap<capacity>, contents: [u8]) -> Block {
-  block = heap.allocate(contents.size)
-  heap.bytes(block).copy_from(contents)
-  block
-}
-
-// Bytes that count down from `first`, so that they can be told apart, and many look like headers.
-fn fragment(first: Int, size: Size) -> List<u8> {
-  List.filled_by(size, i => u8.wrap(first - i % 251))
-}
-
-type Name = a | b | c | d | e | f | g | h | i | j | k | l
-
-// A heap that starts out full, with the blocks A to L of size 4 at 0, 5, 10 and so on. It keeps
-// what each block should hold, and where it should be.
-type Board { heap: TinyHeap<60>, slots: List<Block?>, contents: List<List<u8>>, offsets: List<Int> }
-
-fn Board.new(freed: [Name]) -> Board {
-  var heap = TinyHeap<60>(), slots = List<Block?>()
-  contents = List.filled_by(12, index => fragment(255 - 4 * index, 4))
-  for bytes in contents { slots.push(store(edit heap, bytes)) }
-  var board = Board { heap, slots, contents, offsets: List.filled_by(12, index => 5 * index) }
-  for name in freed { board.heap.free(board.take_out(name)) }
-  board
-}
-
-fn Board.take_out(edit self, name: Name) -> Block {
-  @slots[Int(name)].take() else panic("the slot is empty")
-}
-
-fn Board.write(edit self, name: Name, bytes: [u8]) {
-  some(block) = @slots[Int(name)] else panic("the slot is empty")
-  @heap.bytes(block).copy_from(bytes)
-  @contents[Int(name)] = copy bytes
-}
+import ./helpers { Board, Name, fragment, holes, store }
 
 // Returns where the joined block is, or none if the join is refused. Either way, it checks that
 // every block has the right bytes, and that no other has moved.
 fn Board.join(edit self, first: Name, second: Name) -> Int? {
-  joined = @contents[Int(first)] + @contents[Int(second)]
-  var block = @take_out(first), is_joined = true
-  @heap.join(edit block, @take_out(second)) catch refusal {
-    expect refusal.size == joined.size
-    @slots[Int(second)] = take refusal.second
-    is_joined = false
+  joined = @contents[first.slot] + @contents[second.slot]
+  all_before = @offsets()
+  var block = @take_out(first)
+  other = @take_out(second)
+  rest_before = @offsets()
+
+  @heap.join(edit block, other) catch refusal {
+    @slots[first.slot] = block
+    @slots[second.slot] = take refusal.second
+    expect refusal.size == joined.size and @offsets() == all_before
+    return none
   }
 
-  if is_joined {
-    @contents[Int(first)] = joined
-    @offsets[Int(first)] = block.offset
-  }
-
-  @slots[Int(first)] = block
-  for index, slot in @slots {
-    some(held) = slot else continue
-    expect held.offset == @offsets[index] and @heap.bytes(held) == @contents[index]
-  }
-
-  if is_joined { @offsets[Int(first)] } else { none }
+  expect @heap.bytes(block) == joined and @offsets() == rest_before
+  offset = Int(block.offset)
+  @slots[first.slot] = block
+  @contents[first.slot] = joined
+  offset
 }
 
 test "two fragments of 700 bytes are joined in two kilobytes" {
@@ -81,7 +39,7 @@ test "a joined block can be joined again, and the headers that it saves can be a
   board.write(:a, "tiny")
   board.write(:b, "heap")
   expect board.join(:a, :b) == 0 and holes(board.heap) == [(9, 1)]
-  expect board.contents[0] == "tinyheap".bytes
+  expect board.contents[Name.a.slot] == "tinyheap".bytes
   expect board.join(:a, :c) == 0 and holes(board.heap) == [(13, 2)]
   expect board.heap.allocate(1).offset == 13
 }

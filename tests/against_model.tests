@@ -201,33 +201,19 @@ fn Trial.fill_and_empty<capacity>(edit self, largest_size: Size) {
   expect @heap.allocate(largest_size).offset == 0
 }
 
-type SmallSize = Int where 0 <= it <= 24
+type SmallStep = Step where size_asked(it) <= 24
 
-type SmallStep =
-  | allocate(SmallSize)
-  | free(u8)
-  | resize(u8, SmallSize)
-  | join(u8, u8)
-  | pack(Pins)
-  | pack_one(u8)
-  | allocate_making_room(SmallSize, Pins)
-  | resize_making_room(u8, SmallSize, Pins)
+fn size_asked(step: Step) -> Size {
+  match step {
+    :allocate(size) | :allocate_making_room(size, _) => size
+    :resize(_, size) | :resize_making_room(_, size, _) => size
+    :free(_) | :join(_, _) | :pack(_) | :pack_one(_) => 0
+  }
+}
 
 test "generated steps in a crowded heap" (steps: List<SmallStep>) {
   var trial = Trial<24>()
-  for step in steps {
-    trial.take_step(match step {
-      :allocate(size) => :allocate(size)
-      :free(pick) => :free(pick)
-      :resize(pick, size) => :resize(pick, size)
-      :join(first, second) => :join(first, second)
-      :pack(pins) => :pack(pins)
-      :pack_one(pick) => :pack_one(pick)
-      :allocate_making_room(size, pins) => :allocate_making_room(size, pins)
-      :resize_making_room(pick, size, pins) => :resize_making_room(pick, size, pins)
-    })
-  }
-
+  for step in steps { trial.take_step(step) }
   trial.fill_and_empty(23)
 }
 
@@ -248,39 +234,6 @@ fn random_size(edit rng: random.Rng, capacity: Size) -> Size {
   }
 }
 
-fn Trial.churn<capacity>(edit self, seed: u64) {
-  var rng = random.new(seed)
-  for _ in 0..400 {
-    size = random_size(edit rng, capacity)
-    pick = rng.below(1_000)
-    @take_step(match rng.below(7) {
-      0..=1 => :allocate(size)
-      2 => :free(pick)
-      else => :resize(pick, size)
-    })
-  }
-}
-
-test "a long run in two kilobytes" (seed: u64) {
-  var trial = Trial<2048>()
-  trial.churn(seed)
-  trial.fill_and_empty(2046)
-}
-
-test "a long run in the largest heap" (seed: u64) {
-  var trial = Trial<65_536>()
-  trial.churn(seed)
-  trial.fill_and_empty(65_533)
-}
-
-test "long runs in the two heaps that no block fills exactly" (seed: u64) {
-  var small = Trial<245>(), large = Trial<2_294>()
-  small.churn(seed)
-  small.fill_and_empty(243)
-  large.churn(seed)
-  large.fill_and_empty(2_291)
-}
-
 // Pins no block, or about one in eight, or about half.
 fn random_pins(edit rng: random.Rng) -> Pins {
   odds = [0, 1, 4][rng.below(3)]
@@ -292,47 +245,6 @@ fn random_pins(edit rng: random.Rng) -> Pins {
   pins
 }
 
-fn Trial.churn_and_lend<capacity>(edit self, seed: u64) {
-  var rng = random.new(seed)
-  for _ in 0..400 {
-    size = random_size(edit rng, capacity)
-    pick = rng.below(1_000)
-    pins = random_pins(edit rng)
-    @take_step(match rng.below(16) {
-      0..=3 => :free(pick)
-      4 => :pack(pins)
-      5 => :pack_one(pick)
-      6..=7 => :allocate(size)
-      8..=9 => :allocate_making_room(size, pins)
-      10 => :allocate_making_room(@tight_size(pins), pins)
-      11 => :resize(pick, size)
-      12..=13 => :resize_making_room(pick, size, pins)
-      14 => :resize_making_room(pick, @tight_size(pins), pins)
-      else => :resize_making_room(pick, @size_of(pick) + @tight_size(pins) + rng.below(3), pins)
-    })
-  }
-}
-
-test "a long run that lends handles, in two kilobytes" (seed: u64) {
-  var trial = Trial<2048>()
-  trial.churn_and_lend(seed)
-  trial.fill_and_empty(2046)
-}
-
-test "a long run that lends handles, in the largest heap" (seed: u64) {
-  var trial = Trial<65_536>()
-  trial.churn_and_lend(seed)
-  trial.fill_and_empty(65_533)
-}
-
-test "long runs that lend handles, in the two heaps that no block fills exactly" (seed: u64) {
-  var small = Trial<245>(), large = Trial<2_294>()
-  small.churn_and_lend(seed)
-  small.fill_and_empty(243)
-  large.churn_and_lend(seed)
-  large.fill_and_empty(2_291)
-}
-
 // A block's neighbor is where a join is likeliest to overwrite what it still needs.
 fn Trial.neighbor_of<capacity>(edit self, pick: Size) -> Size {
   if @blocks.is_empty() { return 0 }
@@ -341,40 +253,71 @@ fn Trial.neighbor_of<capacity>(edit self, pick: Size) -> Size {
   order[(place + [-1, 1][@rng.below(2)]).floor_mod(order.size)]
 }
 
-fn Trial.churn_and_join<capacity>(edit self, seed: u64) {
-  var rng = random.new(seed)
-  for _ in 0..400 {
-    size = random_size(edit rng, capacity)
-    pick = rng.below(1_000)
-    @take_step(match rng.below(16) {
+// Which calls a long run makes the most of.
+type Mix = resizing | lending | joining
+
+fn Trial.random_step<capacity>(edit self, mix: Mix, edit rng: random.Rng) -> Step {
+  size = random_size(edit rng, capacity)
+  pick = rng.below(1_000)
+  match mix {
+    :resizing => match rng.below(7) {
+      0..=1 => :allocate(size)
+      2 => :free(pick)
+      else => :resize(pick, size)
+    }
+    :lending => {
+      pins = random_pins(edit rng)
+      match rng.below(16) {
+        0..=3 => :free(pick)
+        4 => :pack(pins)
+        5 => :pack_one(pick)
+        6..=7 => :allocate(size)
+        8..=9 => :allocate_making_room(size, pins)
+        10 => :allocate_making_room(@tight_size(pins), pins)
+        11 => :resize(pick, size)
+        12..=13 => :resize_making_room(pick, size, pins)
+        14 => :resize_making_room(pick, @tight_size(pins), pins)
+        else => :resize_making_room(pick, @size_of(pick) + @tight_size(pins) + rng.below(3), pins)
+      }
+    }
+    :joining => match rng.below(16) {
       0..=6 => :allocate(size)
       7..=8 => :free(pick)
       9 => :resize(pick, size)
       10 => :resize_making_room(pick, size, random_pins(edit rng))
       11..=12 => :join(pick, @neighbor_of(pick))
       else => :join(pick, rng.below(1_000))
-    })
+    }
   }
 }
 
-test "a long run that joins blocks, in two kilobytes" (seed: u64) {
-  var trial = Trial<2048>()
-  trial.churn_and_join(seed)
-  trial.fill_and_empty(2046)
+// A slow test gets only 200 seeds, so the heaps that are quick to compare make several runs of
+// each.
+fn churn<capacity>(mix: Mix, seed: u64, runs: Size, largest_size: Size) {
+  var rng = random.new(seed)
+  for _ in 0..runs {
+    var trial = Trial<capacity>()
+    for _ in 0..400 {
+      step = trial.random_step(mix, edit rng)
+      trial.take_step(step)
+    }
+
+    trial.fill_and_empty(largest_size)
+  }
 }
 
-test "a long run that joins blocks, in the largest heap" (seed: u64) {
-  var trial = Trial<65_536>()
-  trial.churn_and_join(seed)
-  trial.fill_and_empty(65_533)
+test "long runs in two kilobytes" (seed: u64) {
+  churn<2048>(each(Mix.all), seed, runs: 5, largest_size: 2046)
 }
 
-test "long runs that join blocks, in the two heaps that no block fills exactly" (seed: u64) {
-  var small = Trial<245>(), large = Trial<2_294>()
-  small.churn_and_join(seed)
-  small.fill_and_empty(243)
-  large.churn_and_join(seed)
-  large.fill_and_empty(2_291)
+test "long runs in the largest heap" (seed: u64) {
+  churn<65_536>(each(Mix.all), seed, runs: 1, largest_size: 65_533)
+}
+
+test "long runs in the two heaps that no block fills exactly" (seed: u64) {
+  mix = each(Mix.all)
+  churn<245>(mix, seed, runs: 5, largest_size: 243)
+  churn<2_294>(mix, seed, runs: 5, largest_size: 2_291)
 }
 
 // The digits of `layout`, in base 3, say whether each byte starts a block (0), starts a hole (1) or
@@ -394,16 +337,14 @@ fn laid_out<capacity>(layout: Int) -> Trial<capacity> {
   trial
 }
 
-fn seven_bytes(layout: Int) -> Trial<7> { laid_out<7>(layout) }
-
 test "every allocation and resize, in every layout of seven bytes" {
   // The first byte has no region before it, so its digit stops short of 2.
   for layout in 0..2 * 3.pow(6) {
-    block_count = seven_bytes(layout).blocks.size
+    block_count = laid_out<7>(layout).blocks.size
     for size in 0..=7 {
       resizes = List.filled_by(block_count, index => Step.resize(index, size))
       for step in resizes + [Step.allocate(size)] {
-        var trial = seven_bytes(layout)
+        var trial = laid_out<7>(layout)
         trial.take_step(step)
         trial.fill_and_empty(6)
       }
@@ -413,18 +354,18 @@ test "every allocation and resize, in every layout of seven bytes" {
 
 test "every call that's lent a table, with any blocks pinned, in every layout of seven bytes" {
   for layout in 0..2 * 3.pow(6) {
-    block_count = seven_bytes(layout).blocks.size
+    block_count = laid_out<7>(layout).blocks.size
     for pins in 0..u64(1) << block_count {
       var steps: List<Step> = [:pack(pins)]
       for size in 0..=7 {
         steps.push(:allocate_making_room(size, pins))
-        for index in seven_bytes(layout).unpinned(pins) {
+        for index in laid_out<7>(layout).unpinned(pins) {
           steps.push(:resize_making_room(index, size, pins))
         }
       }
 
       for step in steps {
-        var trial = seven_bytes(layout)
+        var trial = laid_out<7>(layout)
         trial.take_step(step)
         trial.fill_and_empty(6)
       }

@@ -1,10 +1,8 @@
 #!/bin/sh
 # Joins the most fragments that a heap can hold into one message, in an optimized build.
-set -eu
-mkdir -p tmp
-trap 'rm -f tmp/largest_join.stet tmp/largest_join' EXIT
+. test/helpers.sh
 
-cat > tmp/largest_join.stet <<'END'
+build <<'END'
 import tinyheap { TinyHeap }
 
 // From the top down, each fragment is below the message, so the whole message has to move.
@@ -25,8 +23,5 @@ fn main() {
 }
 END
 
-stet build tmp/largest_join.stet -o tmp/largest_join
-report=$(tmp/largest_join)
-echo "$report"
-[ "$report" = "intact: true, 32765 free
-intact: true, 32765 free" ]
+expect_output "intact: true, 32765 free
+intact: true, 32765 free"

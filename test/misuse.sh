@@ -1,9 +1,6 @@
 #!/bin/sh
 # Checks that each misuse of a handle or a heap is refused by the compiler, and for the right reason.
-set -u
-mkdir -p tmp
-program=tmp/misuse.stet
-trap 'rm -f "$program"' EXIT
+. test/helpers.sh
 status=0
 
 # Checks a program that has a `heap` and a `block`, and then the lines that are given.
@@ -14,15 +11,15 @@ check() {
     echo '  var heap = TinyHeap<64>(), block: Block = heap.allocate(4)'
     printf '  %s\n' "$@"
     echo '}'
-  } > "$program"
-  stet check "$program" 2>&1
+  } > "$source"
+  stet check "$source" 2>&1
 }
 
 # Takes the code of the error that's expected, and then the lines.
 refused() {
   code=$1
   shift
-  if report=$(check "$@") || ! echo "$report" | grep -q "misuse.stet:.* error: $code:"; then
+  if report=$(check "$@") || ! echo "$report" | grep -q "$source:.* error: $code:"; then
     printf 'Expected %s for: %s\n%s\n' "$code" "$*" "$report"
     status=1
   fi

@@ -1,10 +1,8 @@
 #!/bin/sh
 # Times the calls that make room when the largest heap has too few free bytes, in an optimized build.
-set -eu
-mkdir -p tmp
-trap 'rm -f tmp/quick_refusals.stet tmp/quick_refusals' EXIT
+. test/helpers.sh
 
-cat > tmp/quick_refusals.stet <<'END'
+build <<'END'
 import random
 import tinyheap { Block, NoRoom, TinyHeap }
 
@@ -95,14 +93,11 @@ fn main() {
 }
 END
 
-stet build tmp/quick_refusals.stet -o tmp/quick_refusals
-report=$(tmp/quick_refusals)
-echo "$report"
-[ "$report" = "lent, allocate 0: refused quickly
+expect_output "lent, allocate 0: refused quickly
 lent, resize to 2: refused quickly
 nothing moved: true
 pinned, allocate 1: refused quickly
 pinned, resize to 1: refused quickly
 pinned, allocate 72057594037927936: refused quickly
 pinned, resize to 72057594037927936: refused quickly
-nothing moved: true" ]
+nothing moved: true"

@@ -1,18 +1,10 @@
 #!/bin/sh
 # Runs README.md's first example of joining where a join may be refused, since people copy it.
-set -eu
-mkdir -p tmp
-trap 'rm -f tmp/refused_join.stet tmp/refused_join' EXIT
+. test/helpers.sh
 
 # The copy's arguments are the last fragment, and how many empty blocks follow each of the other
 # two. It also prints what its handles hold at the end, in the message's order.
-awk '
-  inside && /^```/ { exit }
-  inside
-  /^## Joining/ { found = 1 }
-  found && /^```stet/ { inside = 1 }
-' README.md | sed -E '
-s/import boards\//import /
+readme_block stet 1 '## Joining' | sed -E '
 s/"joined"/last/
 /^fn main/a\
   [last, first_gap, second_gap] = Env.args() else panic("three arguments are needed")
@@ -25,12 +17,11 @@ s/"joined"/last/
   for slot in fragments {\
     if slot is some(block) { Console.print("held: {heap.bytes(block).utf8_lossy()}|") }\
   }
-' > tmp/refused_join.stet
-stet build tmp/refused_join.stet --dev -o tmp/refused_join
+' | build --dev
 
 run() {
   status=0
-  report=$(tmp/refused_join "$@") || status=$?
+  report=$("$program" "$@") || status=$?
 }
 
 # Checks that the example either shows the whole message, or else shows just the refusal and fails.

@@ -1,14 +1,12 @@
 #!/bin/sh
 # Checks what a handle from another heap does, where the heap can tell.
-set -eu
-mkdir -p tmp
-trap 'rm -f tmp/stray.stet' EXIT
+. test/helpers.sh
 
 # Runs the program on standard input, which has to panic.
 expect_panic() {
-  cat > tmp/stray.stet
-  if report=$(stet run tmp/stray.stet 2>&1); then
-    printf 'There was no panic in:\n%s\n%s\n' "$(cat tmp/stray.stet)" "$report"
+  cat > "$source"
+  if report=$(stet run "$source" 2>&1); then
+    printf 'There was no panic in:\n%s\n%s\n' "$(cat "$source")" "$report"
     exit 1
   fi
   echo "$report"

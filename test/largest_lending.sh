@@ -1,10 +1,8 @@
 #!/bin/sh
 # Runs each call that's lent a table on the most blocks that a heap can hold, in an optimized build.
-set -eu
-mkdir -p tmp
-trap 'rm -f tmp/largest.stet tmp/largest' EXIT
+. test/helpers.sh
 
-cat > tmp/largest.stet <<'END'
+build <<'END'
 import tinyheap { Block, TinyHeap }
 
 fn main() {
@@ -34,10 +32,7 @@ fn take_last(edit lent: List<Block?>) -> Block {
 }
 END
 
-stet build tmp/largest.stet -o tmp/largest
-report=$(tmp/largest)
-echo "$report"
-[ "$report" = "65535 moved
+expect_output "65535 moved
 allocated at 65534
 resized at 0
-65532 of 65532 in place, 0 free" ]
+65532 of 65532 in place, 0 free"

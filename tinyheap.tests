@@ -156,6 +156,14 @@ test "where no block fills a hole exactly, the odd byte stays free" {
   expect heap.allocate(0).offset == 244
 }
 
+test "the odd byte stays free just before the longest header too" {
+  var heap = TinyHeap<2_294>()
+  expect heap.allocate(2_292) fails NoRoom { size: 2_292 }
+  expect heap.allocate(2_291).offset == 0
+  expect heap.audit().last() == Region { offset: 2_293, span: 1, kind: :hole }
+  expect heap.allocate(0).offset == 2_293
+}
+
 // Lays out holes of these spans around a block of "abcd", with a distant hole of 20 bytes below
 // them. The block's offset is 21 + before.
 fn between_holes(before: Size, after: Size) -> (TinyHeap<64>, Block) {
@@ -214,4 +222,29 @@ test "contents survive each change in the header's length" {
   heap.resize(edit block, size)
   expect block.offset == 0
   expect heap.bytes(block) == List.filled_by(size, i => if i < old_size { contents[i] } else { 0 })
+}
+
+test "a block that's resized to 0 is kept, and grows back with zeros" {
+  var heap = TinyHeap<16>(), block = heap.allocate(4)
+  heap.bytes(block).copy_from("abcd")
+  _ = heap.allocate(2)
+  heap.resize(edit block, 0)
+  expect heap.audit().list() == [
+    Region { offset: 0, span: 1, kind: :block(0) },
+    Region { offset: 1, span: 4, kind: :hole },
+    Region { offset: 5, span: 3, kind: :block(2) },
+    Region { offset: 8, span: 8, kind: :hole },
+  ]
+
+  heap.resize(edit block, 4)
+  expect block.offset == 0 and heap.bytes(block) == [0, 0, 0, 0]
+}
+
+test "shrinking to a shorter header frees that byte too" {
+  contents = List.filled_by(244, i => u8(255 - i))
+  var heap = TinyHeap<246>(), block = heap.allocate(244)
+  heap.bytes(block).copy_from(contents)
+  heap.resize(edit block, 243)
+  expect block.offset == 0 and heap.bytes(block) == contents[..243]
+  expect heap.allocate(1).offset == 244 and heap.usage().free_bytes == 0
 }

@@ -32,6 +32,18 @@ fn main() {
 END
 done
 
+# The other heap is still empty.
+for call in 'Console.print(other.bytes(block).utf8_lossy())' 'other.resize(edit block, 8)'; do
+  expect_panic <<END
+import tinyheap { TinyHeap }
+
+fn main() {
+  var heap = TinyHeap<64>(), other = TinyHeap<64>(), block = heap.allocate(4)
+  $call
+}
+END
+done
+
 # A join's two handles have one offset. At the larger size, the joined block wouldn't fit.
 for size in 4 40; do
   expect_panic <<END

@@ -76,6 +76,16 @@ test "a join that's refused changes nothing, and gives the second handle back" {
   expect board.join(:a, :e) == 20 and holes(board.heap) == [(0, 5), (10, 5), (29, 1), (35, 5)]
 }
 
+test "a join that was refused works after a pack" {
+  var board = Board([:c, :h])
+  board.write(:a, "aaaa")
+  board.write(:e, "eeee")
+  expect board.join(:a, :e) is none
+  expect board.heap.pack(edit board.slots) == 8
+  expect board.join(:a, :e) == 50 and board.contents[Name.a.slot] == "aaaaeeee".bytes
+  expect holes(board.heap) == [(0, 5), (15, 5), (59, 1)]
+}
+
 test "a refusal says what size had no room" {
   var heap = TinyHeap<9>()
   refusal = NoRoomToJoin { size: 9, second: heap.allocate(4) }

@@ -1,6 +1,6 @@
 // Examples of the calls that are lent a table of handles.
 import tinyheap { Block, NoRoom, TinyHeap }
-import ./helpers { Board, Name, holes }
+import ./helpers { Board, Name, fragment, holes, store }
 
 // This leaves B, D, E, G, I and K, at 5, 15, 20, 30, 40 and 50. If E isn't lent, it's pinned
 // between a bay with 10 free bytes and a bay with 20.
@@ -176,4 +176,32 @@ test "a resize is refused if its growth is one byte more than is free" {
 
   expect board.resize(:l, 14, with_e)
   expect board.offsets().last() == 45 and board.heap.usage().free_bytes == 0
+}
+
+test "245 free bytes make room for a size of 243, and leave the odd byte" {
+  var heap = TinyHeap<250>(), first = heap.allocate(121)
+  var lent: [Block?; 1] = [store(edit heap, "tiny")]
+  last = heap.allocate(122)
+  heap.free(first)
+  heap.free(last)
+  expect heap.usage().free_bytes == 245
+
+  expect heap.allocate_making_room(244, edit lent) fails NoRoom { size: 244 }
+  expect lent[0]?.offset == 122 and holes(heap) == [(0, 122), (127, 123)]
+
+  expect heap.allocate_making_room(243, edit lent).offset == 5 and holes(heap) == [(249, 1)]
+  expect lent[0] is some(moved) and moved.offset == 0 and heap.bytes(moved) == "tiny".bytes
+}
+
+test "the longest header counts as growth too" {
+  var heap = TinyHeap<2_300>(), block = store(edit heap, fragment(255, 2_291))
+  var lent: [Block?; 1] = [store(edit heap, "tiny")]
+
+  expect heap.resize_making_room(edit block, 2_293, edit lent) fails NoRoom { size: 2_293 }
+  expect block.offset == 0 and lent[0]?.offset == 2_293 and holes(heap) == [(2_298, 2)]
+
+  heap.resize_making_room(edit block, 2_292, edit lent)
+  expect block.offset == 0 and heap.bytes(block) == fragment(255, 2_291) + [0]
+  expect lent[0] is some(moved) and moved.offset == 2_295 and heap.bytes(moved) == "tiny".bytes
+  expect heap.usage().free_bytes == 0
 }

@@ -13,13 +13,14 @@ must only panic explicitly
 
 import ./src/audit
 import ./src/bays
+import ./src/extent { Extent }
 import ./src/format
 import ./src/handles
 import ./src/header
 import ./src/joins
 import ./src/layout
 import ./src/loans
-import ./src/rooms { Room }
+import ./src/rooms
 
 pub type Audit = audit.Audit
 pub type Block = handles.Block
@@ -554,7 +555,7 @@ pub fn TinyHeap.usage<capacity>(self) -> Usage {
   audit.usage(@memory)
 }
 
-fn TinyHeap.search<capacity>(edit self, size: Size) -> Room fails NoRoom {
+fn TinyHeap.search<capacity>(edit self, size: Size) -> Extent fails NoRoom {
   spec was = old self
 
   claim if succeeds { result.end <= capacity and result.fits(size) }
@@ -577,7 +578,7 @@ fn TinyHeap.search<capacity>(edit self, size: Size) -> Room fails NoRoom {
 }
 
 // Finds the room that `resize` would give the first block if the second were free.
-fn TinyHeap.room_to_join<capacity>(edit self, first: Size, second: Size, size: Size) -> Room? {
+fn TinyHeap.room_to_join<capacity>(edit self, first: Size, second: Size, size: Size) -> Extent? {
   spec was = old self
   spec is_fair =
     was.is_valid() and was.has_block(first) and was.has_block(second) and first != second
@@ -605,7 +606,7 @@ fn TinyHeap.room_to_join<capacity>(edit self, first: Size, second: Size, size: S
 }
 
 // Finds the room that `search` would if this block were free, and leaves the block as it is.
-fn TinyHeap.search_without<capacity>(edit self, block: Size, size: Size) -> Room? {
+fn TinyHeap.search_without<capacity>(edit self, block: Size, size: Size) -> Extent? {
   spec was = old self
   spec is_fair = was.is_valid() and was.has_block(block)
 
@@ -622,7 +623,7 @@ fn TinyHeap.search_without<capacity>(edit self, block: Size, size: Size) -> Room
 
   claim before header.wrong_heap() { not is_fair }
 
-  found: Room? = @search(size) catch NoRoom { .. } { none }
+  found: Extent? = @search(size) catch NoRoom { .. } { none }
   joins.lowest_fit_without(@memory, @search_start.value(), block, size, found)
 }
 

@@ -1,5 +1,6 @@
 // Moves the blocks whose handles are lent. Every other block is *pinned*, and those and the ends of
 // memory divide it into *bays*.
+import ./extent { Extent }
 import ./format { contents, end_of, same_outside }
 import ./handles { Block, offset_at }
 import ./header
@@ -10,7 +11,7 @@ import ./loans {
   bay_has_room, bay_start, count_moved, is_bay_end, is_fair, is_pinned, lowest_bay_end,
   only_moves_lent, only_resizes, own_bay_has_room, packed_end, packs, packs_around,
 }
-import ./rooms { Room }
+import ./rooms
 
 // `end` is where a pinned block starts, or the end of memory. `free` adds up the bay's holes.
 type Bay { start: Size, end: Size, free: Size } where start + free <= end
@@ -78,7 +79,7 @@ pub fn pack(edit memory: [u8], edit lent: [Block?], start: Size, end: Size) -> S
     spec lent_so_far = lent
     if header.is_hole(memory, at) {
       at += header.hole_span(memory, at)
-      rooms.merge_holes(edit memory, Room { start: next, end: at })
+      rooms.merge_holes(edit memory, Extent { start: next, end: at })
 
       // Citing this keeps this proof quick.
       proof if is_valid {
@@ -138,7 +139,7 @@ fn slide_down(edit memory: [u8], edit lent: [Block?], slot: Size, block: Size, t
 
 // Packs the lowest bay whose free bytes would hold a block of this size, and returns its hole. If
 // there's no such bay, nothing changes.
-pub fn make_room(edit memory: [u8], edit lent: [Block?], size: Size) -> Room? {
+pub fn make_room(edit memory: [u8], edit lent: [Block?], size: Size) -> Extent? {
   require memory.size <= header.max_memory
 
   spec before = old memory
@@ -159,7 +160,7 @@ pub fn make_room(edit memory: [u8], edit lent: [Block?], size: Size) -> Room? {
 
   bay = try lowest_bay(memory, lent, size)
   _ = pack(edit memory, edit lent, bay.start, bay.end)
-  Room { start: bay.end - bay.free, end: bay.end }
+  Extent { start: bay.end - bay.free, end: bay.end }
 }
 
 // Gives a block that isn't in the table a new size, in its own bay if that will do, or else in the
@@ -243,8 +244,8 @@ fn resize_between(
 
   prove if is_valid { above.end == loans.own_bay_end(memory, lent, below.end) }
   _ = pack(edit memory, edit lent, below.start, above.end)
-  room = Room { start: below.end - below.free, end: above.end }
-  followers = Room { start: above.start, end: above.end - above.free }
+  room = Extent { start: below.end - below.free, end: above.end }
+  followers = Extent { start: above.start, end: above.end - above.free }
   prove if is_valid {
     only_holes(memory, room.start, below.end) and only_holes(memory, followers.end, room.end)
   }
@@ -258,12 +259,12 @@ fn move_with_followers(
   edit memory: [u8],
   edit lent: [Block?],
   block: Size,
-  followers: Room,
-  room: Room,
+  followers: Extent,
+  room: Extent,
   size: Size,
 ) {
   require followers.end <= room.end <= memory.size <= header.max_memory
-  require header.span_for(size) + (followers.end - followers.start) <= room.end - room.start
+  require header.span_for(size) + followers.length() <= room.end - room.start
 
   spec before = old memory
   spec was_lent = old lent
@@ -295,7 +296,7 @@ fn move_with_followers(
 }
 
 // Gives a block a new size in a hole, and makes a hole of its old place.
-fn move_away(edit memory: [u8], lent: [Block?], block: Size, room: Room, size: Size) {
+fn move_away(edit memory: [u8], lent: [Block?], block: Size, room: Extent, size: Size) {
   require room.end <= memory.size <= header.max_memory, room.fits(size)
 
   spec is_valid = is_fair(old memory, lent)

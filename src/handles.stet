@@ -1,6 +1,6 @@
 // Handles, which only this package can make, and the tables in which a user lends them.
+import ./extent { Extent }
 import ./header
-import ./rooms { Room }
 
 // The handle of an allocated block. It can't be copied, so a block can't be freed twice or used
 // once it's freed. Nothing ties it to its heap, so use it only with the one that it came from, and
@@ -30,19 +30,19 @@ fn offset_in(slot: Block?) -> Int {
   if slot is some(block) { block.offset } else { -1 }
 }
 
-// Updates the handles of the blocks in a stretch, which have moved together to start at `to`.
-pub fn shift(edit lent: [Block?], stretch: Room, to: Size) {
-  require to + (stretch.end - stretch.start) <= header.max_memory
+// Updates the handles of these blocks, which have moved together to start at `to`.
+pub fn shift(edit lent: [Block?], blocks: Extent, to: Size) {
+  require to + blocks.length() <= header.max_memory
 
   claim every slot in 0..lent.size {
     from = offset_at(old lent, slot)
     offset_at(lent, slot)
-      == if stretch.start <= from < stretch.end { to + (from - stretch.start) } else { from }
+      == if blocks.start <= from < blocks.end { to + (from - blocks.start) } else { from }
   }
 
   for edit slot in lent {
-    if edit slot is some(block) and stretch.start <= block.offset < stretch.end {
-      block.offset = u16(to + (block.offset - stretch.start))
+    if edit slot is some(block) and blocks.start <= block.offset < blocks.end {
+      block.offset = u16(to + (block.offset - blocks.start))
     }
   }
 }

@@ -2,13 +2,14 @@
 //
 // The second block's span counts as free, but it can't be made a hole until its contents have
 // moved, since a hole's header would overwrite them.
+import ./extent { Extent }
 import ./format { contents, end_of, same_outside, shortest_span, size_at }
 import ./header
 import ./layout {
   is_block, is_copy, is_free, is_free_without, is_free_without_both, is_hole, is_stretch, is_tiled,
   only_blocks, only_holes, same_block,
 }
-import ./rooms { Room, fills_room }
+import ./rooms { fills_room }
 
 pub fn joined_size(memory: [u8], first: Size, second: Size) -> Size {
   claim result == size_at(memory, first) + size_at(memory, second)
@@ -28,7 +29,7 @@ pub fn adjacent_fit(
   first: Size,
   second: Size,
   size: Size,
-) -> Room? {
+) -> Extent? {
   spec is_valid = only_blocks(memory, 0, search_start) and are_two_blocks(memory, first, second)
   spec span = shortest_span(size)
 
@@ -57,11 +58,11 @@ pub fn adjacent_fit(
 
   after_first = rooms.end_of_holes_after(memory, first)
   end = if after_first == second { rooms.end_of_holes_after(memory, second) } else { after_first }
-  in_place = Room { start: first, end }
+  in_place = Extent { start: first, end }
   if in_place.fits(size) { return in_place }
 
   lowest = if rooms.end_of_holes_after(memory, second) == first { second } else { first }
-  both_sides = Room { start: rooms.start_of_holes_before(memory, search_start, lowest), end }
+  both_sides = Extent { start: rooms.start_of_holes_before(memory, search_start, lowest), end }
   if both_sides.fits(size) { both_sides } else { none }
 }
 
@@ -72,8 +73,8 @@ pub fn lowest_fit_without(
   search_start: Size,
   block: Size,
   size: Size,
-  found: Room?,
-) -> Room? {
+  found: Extent?,
+) -> Extent? {
   spec span = shortest_span(size)
   spec is_valid = only_blocks(memory, 0, search_start)
     and is_block(memory, block)
@@ -95,13 +96,13 @@ pub fn lowest_fit_without(
   claim before header.wrong_heap() { not is_valid }
 
   end = rooms.end_of_holes_after(memory, block)
-  freed = Room { start: rooms.start_of_holes_before(memory, search_start, block), end }
+  freed = Extent { start: rooms.start_of_holes_before(memory, search_start, block), end }
   if found is some(room) and room.start < freed.start { return room }
   if freed.fits(size) { freed } else { found }
 }
 
 // Makes two blocks one, at the start of a room that may hold either of them, or both.
-pub fn join_blocks(edit memory: [u8], first: Size, second: Size, room: Room) {
+pub fn join_blocks(edit memory: [u8], first: Size, second: Size, room: Extent) {
   require room.end <= memory.size <= header.max_memory
 
   spec is_valid = can_join_in(old memory, first, second, room)
@@ -131,7 +132,7 @@ pub fn join_blocks(edit memory: [u8], first: Size, second: Size, room: Room) {
 }
 
 // Writes the joined block in its room, and changes nothing outside it.
-fn place_joined(edit memory: [u8], first: Size, second: Size, room: Room) {
+fn place_joined(edit memory: [u8], first: Size, second: Size, room: Extent) {
   require room.end <= memory.size <= header.max_memory
 
   spec is_valid = can_join_in(old memory, first, second, room)
@@ -160,17 +161,14 @@ fn place_joined(edit memory: [u8], first: Size, second: Size, room: Room) {
 }
 
 // Where a block's contents are.
-type Run { start: Size, end: Size } where start <= end
-
-fn Run.length(self) -> Size { @end - @start }
-
-fn contents_of(memory: [u8], block: Size) -> Run {
+fn contents_of(memory: [u8], block: Size) -> Extent {
   size = header.block_size(memory, block)
-  Run { start: block + header.length_for(size), end: block + header.span_for(size) }
+  Extent { start: block + header.length_for(size), end: block + header.span_for(size) }
 }
 
-// Puts two runs of bytes end to end at `to`, which may overlap both, using no scratch memory.
-fn concatenate(edit memory: [u8], head: Run, tail: Run, to: Size) {
+// Puts the bytes of two extents end to end at `to`, which may overlap both, using no scratch
+// memory.
+fn concatenate(edit memory: [u8], head: Extent, tail: Extent, to: Size) {
   require head.end <= memory.size, tail.end <= memory.size
   require to + head.length() + tail.length() <= memory.size
 
@@ -182,7 +180,7 @@ fn concatenate(edit memory: [u8], head: Run, tail: Run, to: Size) {
     is_copy(old memory, memory, tail.start, tail.end, to + head.length())
   }
 
-  // It only writes outside to..end if that overlaps both runs, and then only in those.
+  // It only writes outside to..end if that overlaps both extents, and then only in those.
   claim if to < tail.end <= head.start < end {
     same_outside(old memory, memory, min(to, tail.start), max(end, head.end))
   } else {
@@ -191,12 +189,12 @@ fn concatenate(edit memory: [u8], head: Run, tail: Run, to: Size) {
 
   seam = to + head.length()
   if seam <= tail.start or tail.end <= to {
-    move_run(edit memory, head, to)
-    move_run(edit memory, tail, seam)
+    move_bytes(edit memory, head, to)
+    move_bytes(edit memory, tail, seam)
   } else if head.start < tail.end or seam + tail.length() <= head.start {
     // The head would land on the tail, so the tail goes first.
-    move_run(edit memory, tail, seam)
-    move_run(edit memory, head, to)
+    move_bytes(edit memory, tail, seam)
+    move_bytes(edit memory, head, to)
   } else {
     // The tail is the lower of the two, and neither can go first, so they trade places.
     memory[tail.start..head.end].rotate_left(head.start - tail.start)
@@ -204,17 +202,17 @@ fn concatenate(edit memory: [u8], head: Run, tail: Run, to: Size) {
   }
 }
 
-fn move_run(edit memory: [u8], run: Run, to: Size) {
-  require run.end <= memory.size, to + run.length() <= memory.size
+fn move_bytes(edit memory: [u8], bytes: Extent, to: Size) {
+  require bytes.end <= memory.size, to + bytes.length() <= memory.size
 
-  if run.start != to { memory.copy_items(run.start, to, run.length()) }
+  if bytes.start != to { memory.copy_items(bytes.start, to, bytes.length()) }
 }
 
 spec fn are_two_blocks(memory: [u8], first: Int, second: Int) -> Bool {
   first != second and is_block(memory, first) and is_block(memory, second)
 }
 
-pub spec fn can_join_in(memory: [u8], first: Int, second: Int, room: Room) -> Bool {
+pub spec fn can_join_in(memory: [u8], first: Int, second: Int, room: Extent) -> Bool {
   are_two_blocks(memory, first, second)
     and is_stretch(memory, room.start, room.end)
     and shortest_span(size_at(memory, first) + size_at(memory, second)) <= room.end - room.start

@@ -1,17 +1,12 @@
-// Finds room for a block in a heap's memory, and lays the block out there.
+// Finds room for a block in a heap's memory, and lays the block out there. A *room* is an extent
+// that a block may take, and it starts and ends where a block or a hole does.
+import ./extent { Extent }
 import ./format { contents, end_of, has_hole_tag, is_resized, same_outside, shortest_span, size_at }
 import ./header
 import ./layout {
   is_block, is_free, is_free_without, is_hole, is_merged, is_one_hole, is_stretch, is_tiled,
   only_blocks, only_holes, moves_blocks, same_blocks, same_regions_outside,
 }
-
-// A stretch of memory that a block may take. It starts and ends where a block or a hole does.
-pub data Room { start: Size, end: Size } where start <= end
-
-pub fn Room.fits(self, size: Size) -> Bool { header.span_for(size) <= @end - @start }
-
-pub fn Room.has(self, offset: Size) -> Bool { @start <= offset < @end }
 
 // Returns where the first hole in start..end is, or `end` if there's none.
 pub fn skip_blocks(memory: [u8], start: Size, end: Size) -> Size {
@@ -69,7 +64,7 @@ pub fn skip_holes(memory: [u8], start: Size) -> Size {
 
 // Finds the first hole that fits a block of this size, and merges the neighboring holes that it
 // passes. Those in the room that it returns are merged when a block is placed there.
-pub fn first_fit(edit memory: [u8], first_hole: Size, size: Size) -> Room? {
+pub fn first_fit(edit memory: [u8], first_hole: Size, size: Size) -> Extent? {
   require memory.size <= header.max_memory
   require first_hole >= memory.size or header.is_hole(memory, first_hole)
 
@@ -108,7 +103,7 @@ pub fn first_fit(edit memory: [u8], first_hole: Size, size: Size) -> Room? {
     invariant if is_valid { is_merged(memory, start) }
     decreases memory.size - start
 
-    room = Room { start, end: skip_holes(memory, start) }
+    room = Extent { start, end: skip_holes(memory, start) }
     if room.fits(size) { return room }
     merge_holes(edit memory, room)
     start = skip_blocks(memory, room.end, memory.size)
@@ -121,7 +116,7 @@ pub fn first_fit(edit memory: [u8], first_hole: Size, size: Size) -> Room? {
   none
 }
 
-pub fn merge_holes(edit memory: [u8], room: Room) {
+pub fn merge_holes(edit memory: [u8], room: Extent) {
   require room.start < room.end <= memory.size <= header.max_memory
 
   spec is_valid = only_holes(old memory, room.start, room.end)
@@ -144,7 +139,7 @@ pub fn merge_holes(edit memory: [u8], room: Room) {
 
 // Finds room for a block's new size in its own span and the holes beside it. The hole before it is
 // only taken if it's needed, since finding it takes a walk, and using it moves the contents.
-pub fn adjacent_fit(memory: [u8], search_start: Size, block: Size, size: Size) -> Room? {
+pub fn adjacent_fit(memory: [u8], search_start: Size, block: Size, size: Size) -> Extent? {
   spec is_valid = only_blocks(memory, 0, search_start) and is_block(memory, block)
   spec span = shortest_span(size)
 
@@ -170,10 +165,10 @@ pub fn adjacent_fit(memory: [u8], search_start: Size, block: Size, size: Size) -
   claim before header.wrong_heap() { not is_valid }
 
   end = end_of_holes_after(memory, block)
-  in_place = Room { start: block, end }
+  in_place = Extent { start: block, end }
   if in_place.fits(size) { return in_place }
 
-  both_sides = Room { start: start_of_holes_before(memory, search_start, block), end }
+  both_sides = Extent { start: start_of_holes_before(memory, search_start, block), end }
   if both_sides.fits(size) { both_sides } else { none }
 }
 
@@ -223,7 +218,7 @@ pub fn start_of_holes_before(memory: [u8], search_start: Size, block: Size) -> S
 
 // Puts a block at the start of a room, and makes a hole of what's left, however short. The first
 // `kept` bytes of its contents are already in place, and the rest become zeros.
-pub fn place_block(edit memory: [u8], room: Room, size: Size, kept: Size = 0) {
+pub fn place_block(edit memory: [u8], room: Extent, size: Size, kept: Size = 0) {
   require room.end <= memory.size <= header.max_memory, room.fits(size), kept <= size
 
   spec start = room.start + header.length_for(size)
@@ -247,7 +242,7 @@ pub fn place_block(edit memory: [u8], room: Room, size: Size, kept: Size = 0) {
 }
 
 // Gives a block a new size at the start of a room, which may overlap the block.
-pub fn move_block(edit memory: [u8], block: Size, room: Room, size: Size) {
+pub fn move_block(edit memory: [u8], block: Size, room: Extent, size: Size) {
   require room.end <= memory.size <= header.max_memory, room.fits(size)
 
   claim holds_block(memory, room, size)
@@ -282,12 +277,12 @@ pub fn slide_down(edit memory: [u8], block: Size, to: Size) {
   claim contents(memory, to) == contents(old memory, block)
   claim end_of(memory, to) == to + (end - block)
   claim same_outside(old memory, memory, to, end)
-  claim if is_valid { fills_room(old memory, memory, Room { start: to, end }) }
+  claim if is_valid { fills_room(old memory, memory, Extent { start: to, end }) }
   claim if is_valid { is_one_hole(memory, to + (end - block), end) }
   claim before header.wrong_heap() { not is_valid }
 
   size = header.block_size(memory, block)
-  move_block(edit memory, block, Room { start: to, end: block + header.span_for(size) }, size)
+  move_block(edit memory, block, Extent { start: to, end: block + header.span_for(size) }, size)
 }
 
 // Gives a block a new size at the start of a room that holds it and the blocks that follow it with
@@ -295,15 +290,15 @@ pub fn slide_down(edit memory: [u8], block: Size, to: Size) {
 pub fn move_with_followers(
   edit memory: [u8],
   block: Size,
-  followers: Room,
-  room: Room,
+  followers: Extent,
+  room: Extent,
   size: Size,
 ) {
   require followers.end <= room.end <= memory.size <= header.max_memory
-  require header.span_for(size) + (followers.end - followers.start) <= room.end - room.start
+  require header.span_for(size) + followers.length() <= room.end - room.start
 
   spec block_end = room.start + shortest_span(size)
-  spec last_end = block_end + (followers.end - followers.start)
+  spec last_end = block_end + followers.length()
   spec is_valid = is_stretch(old memory, room.start, room.end)
     and is_stretch(old memory, followers.start, followers.end)
     and is_block(old memory, block)
@@ -329,11 +324,11 @@ pub fn move_with_followers(
   claim before header.wrong_heap() { not is_valid }
 
   to = room.start + header.span_for(size)
-  length = followers.end - followers.start
+  length = followers.length()
 
   // Whichever would be overwritten has to go first.
   if to > followers.start { memory.copy_items(followers.start, to, length) }
-  move_block(edit memory, block, Room { start: room.start, end: to }, size)
+  move_block(edit memory, block, Extent { start: room.start, end: to }, size)
   if to < followers.start { memory.copy_items(followers.start, to, length) }
   if to + length < room.end {
     header.write_hole(edit memory, to + length, room.end - to - length)
@@ -373,7 +368,7 @@ pub fn vacate(edit memory: [u8], block: Size) {
 
 // Whether a room has a block of exactly this size, and then one hole with all that's left, if any
 // is.
-pub spec fn holds_block(memory: [u8], room: Room, size: Int) -> Bool {
+pub spec fn holds_block(memory: [u8], room: Extent, size: Int) -> Bool {
   end = room.start + shortest_span(size)
   not has_hole_tag(memory, room.start)
     and size_at(memory, room.start) == size
@@ -382,7 +377,7 @@ pub spec fn holds_block(memory: [u8], room: Room, size: Int) -> Bool {
 }
 
 // Whether a change left memory tiled, with just one block in a room, and all else as it was.
-pub spec fn fills_room(before: [u8], after: [u8], room: Room) -> Bool {
+pub spec fn fills_room(before: [u8], after: [u8], room: Extent) -> Bool {
   is_tiled(after)
     and is_block(after, room.start)
     and (every at in room.start + 1..room.end { not is_block(after, at) })

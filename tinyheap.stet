@@ -463,12 +463,12 @@ pub fn TinyHeap.resize_making_room<capacity>(
   claim if is_fair
       and fails
       and every at in 0..capacity { at == from or not was.is_pinned(old lent, at) } {
-    was.free_bytes() < loans.growth(was.memory, from, size)
+    was.free_bytes() < format.growth(was.memory, from, size)
   }
 
   // If all the free bytes are too few, it never searches the table, which is what takes long.
   claim before handles.find(_, _) {
-    if is_fair { loans.growth(was.memory, from, size) <= was.free_bytes() }
+    if is_fair { format.growth(was.memory, from, size) <= was.free_bytes() }
   }
 
   // It packs nothing if the block fits as things are. Failing that, it packs just the block's own
@@ -726,7 +726,7 @@ pub spec fn TinyHeap.same_block<capacity>(self, other: TinyHeap<capacity>, offse
 
 // How many bytes belong to no block.
 pub spec fn TinyHeap.free_bytes<capacity>(self) -> Int {
-  capacity - loans.block_bytes(@memory, capacity)
+  capacity - layout.block_bytes(@memory, capacity)
 }
 
 // Whether each handle in the table leads to a block of this heap, and no two to the same one.

@@ -1,8 +1,7 @@
 // Reads a map of a heap straight from its headers, without changing or storing anything.
 import ./format { contents, end_of, header_end, shortest_span }
 import ./header
-import ./layout { is_block, is_free, is_stretch, is_tiled }
-import ./loans { block_bytes }
+import ./layout { block_bytes, is_block, is_free, is_stretch, is_tiled }
 import ./rooms
 
 // A block comes with the size of its contents.

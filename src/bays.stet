@@ -74,7 +74,11 @@ pub fn pack(edit memory: [u8], edit lent: [Block?], start: Size, end: Size) -> S
 
     decreases memory.size - at
 
-    proof if is_valid { loans.passing_a_region(before, was_lent, at) }
+    proof if is_valid {
+      loans.passing_a_region(before, was_lent, at)
+      layout.counting_a_region(before, at)
+    }
+
     spec memory_so_far = memory
     spec lent_so_far = lent
     if header.is_hole(memory, at) {
@@ -198,7 +202,11 @@ pub fn resize(edit memory: [u8], edit lent: [Block?], block: Size, size: Size) -
   // To the table the block looks pinned, so its own bay is the two on either side of it.
   below = bay_before(memory, lent, block)
   above = bay_after(memory, lent, block)
-  proof if is_valid { loans.passing_a_region(memory, lent, block) }
+  proof if is_valid {
+    loans.passing_a_region(memory, lent, block)
+    layout.counting_a_region(memory, block)
+  }
+
   if header.span_for(size) <= below.free + (above.start - block) + above.free {
     return resize_between(edit memory, edit lent, below, above, size)
   }
@@ -238,6 +246,7 @@ fn resize_between(
 
   proof if is_valid {
     loans.passing_a_region(memory, lent, below.end)
+    layout.counting_a_region(memory, below.end)
     loans.within_a_bay(memory, lent, below.start, below.end)
     loans.within_a_bay(memory, lent, above.start, above.end)
   }
@@ -379,7 +388,11 @@ fn bay_from(memory: [u8], lent: [Block?], start: Size) -> Bay {
   while end < memory.size {
     invariant if is_valid { is_part_of_bay(memory, lent, start, end, free) }
 
-    proof if is_valid { loans.passing_a_region(memory, lent, end) }
+    proof if is_valid {
+      loans.passing_a_region(memory, lent, end)
+      layout.counting_a_region(memory, end)
+    }
+
     if header.is_hole(memory, end) {
       span = header.hole_span(memory, end)
       free += span

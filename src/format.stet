@@ -47,6 +47,11 @@ pub spec fn shortest_span(size: Int) -> Int {
   size + if size <= 243 { 1 } else if size <= 2_291 { 2 } else { 3 }
 }
 
+// How many more bytes a block would take at this size, with any longer header.
+pub spec fn growth(memory: [u8], block: Int, size: Int) -> Int {
+  shortest_span(size) - (end_of(memory, block) - block)
+}
+
 // Whatever bytes describe a block, they're the shortest header for its size.
 pub proof fn each_size_has_one_form(memory: [u8], at: Int) {
   require not has_hole_tag(memory, at)

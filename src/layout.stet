@@ -82,6 +82,15 @@ pub spec fn is_free_without_both(memory: [u8], one: Int, other: Int, start: Int,
   }
 }
 
+// How many bytes the blocks that start before `end` take, with their headers.
+pub spec fn block_bytes(memory: [u8], end: Int) -> Int {
+  opaque
+
+  if end <= 0 { return 0 }
+  at = end - 1
+  block_bytes(memory, at) + if is_block(memory, at) { end_of(memory, at) - at } else { 0 }
+}
+
 // Whether both memories have the same block here, or neither has one.
 pub spec fn same_block(before: [u8], after: [u8], at: Int) -> Bool {
   is_block(after, at) == is_block(before, at)
@@ -196,6 +205,51 @@ pub proof fn no_room_by_sliding(memory: [u8], block: Int, span: Int) {
 
   claim every at in 0..block {
     not (is_free(memory, at, block) and is_free_without(memory, block, at, at + span))
+  }
+}
+
+// What passing one block or hole does to the count of block bytes.
+pub proof fn counting_a_region(memory: [u8], at: Int) {
+  require is_boundary(memory, at), at < memory.size
+
+  spec end = end_of(memory, at)
+
+  claim block_bytes(memory, end)
+    == block_bytes(memory, at) + if is_block(memory, at) { end - at } else { 0 }
+
+  counting_no_block(memory, at + 1, end)
+}
+
+pub proof fn counting_no_block(memory: [u8], start: Int, end: Int) {
+  require 0 <= start <= end, every at in start..end { not is_block(memory, at) }
+  decreases end - start
+
+  claim block_bytes(memory, end) == block_bytes(memory, start)
+
+  if start < end { counting_no_block(memory, start, end - 1) }
+}
+
+// No stretch has more free bytes than the whole of memory.
+pub proof fn free_bytes_of_part(memory: [u8], start: Int, end: Int) {
+  require is_stretch(memory, start, end)
+
+  claim end - start - (block_bytes(memory, end) - block_bytes(memory, start))
+    <= memory.size - block_bytes(memory, memory.size)
+
+  blocks_fit(memory, 0, start)
+  blocks_fit(memory, end, memory.size)
+}
+
+// The blocks in a stretch take no more bytes than it has.
+proof fn blocks_fit(memory: [u8], start: Int, end: Int) {
+  require is_stretch(memory, start, end)
+  decreases end - start
+
+  claim block_bytes(memory, end) - block_bytes(memory, start) <= end - start
+
+  if start < end {
+    counting_a_region(memory, start)
+    blocks_fit(memory, end_of(memory, start), end)
   }
 }
 

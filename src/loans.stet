@@ -1,8 +1,10 @@
 // What a table of lent handles means for a heap's memory, for claims to use. None of this is
 // compiled.
-import ./format { contents, end_of, is_resized, shortest_span }
+import ./format { contents, end_of, growth, is_resized, shortest_span }
 import ./handles { Block, offset_at }
-import ./layout { is_block, is_boundary, is_free, is_stretch, is_tiled, same_block, same_blocks }
+import ./layout {
+  block_bytes, is_block, is_boundary, is_free, is_stretch, is_tiled, same_block, same_blocks,
+}
 
 // Whether memory is tiled, and each handle in the table leads to a block of its own.
 pub spec fn is_fair(memory: [u8], lent: [Block?]) -> Bool {
@@ -66,15 +68,6 @@ pub spec fn only_resizes(
     and every at in 0..before.size {
       at == from or at == to or same_pinned(before, was_lent, after, lent, at)
     }
-}
-
-// How many bytes the blocks that start before `end` take, with their headers.
-pub spec fn block_bytes(memory: [u8], end: Int) -> Int {
-  opaque
-
-  if end <= 0 { return 0 }
-  at = end - 1
-  block_bytes(memory, at) + if is_block(memory, at) { end_of(memory, at) - at } else { 0 }
 }
 
 // Where the last pinned block that starts before `at` ends, or 0 if there's none.
@@ -145,11 +138,6 @@ pub spec fn own_bay_end(memory: [u8], lent: [Block?], block: Int) -> Int {
   own_bay_end(memory, lent, block + 1)
 }
 
-// How many more bytes a block would take at this size, with any longer header.
-pub spec fn growth(memory: [u8], block: Int, size: Int) -> Int {
-  shortest_span(size) - (end_of(memory, block) - block)
-}
-
 // Whether the free bytes of a block's own bay cover its growth.
 pub spec fn own_bay_has_room(memory: [u8], lent: [Block?], block: Int, size: Int) -> Bool {
   (start, end) = (bay_start(memory, lent, block), own_bay_end(memory, lent, block))
@@ -202,7 +190,7 @@ pub proof fn moving_more(
   claim only_moves_lent(first, first_lent, third, third_lent)
 }
 
-// What passing one block or hole does to a bay's start and to the count of block bytes.
+// What passing one block or hole does to a bay's start.
 pub proof fn passing_a_region(memory: [u8], lent: [Block?], at: Int) {
   require is_boundary(memory, at), at < memory.size
 
@@ -210,8 +198,6 @@ pub proof fn passing_a_region(memory: [u8], lent: [Block?], at: Int) {
 
   claim bay_start(memory, lent, end)
     == if is_pinned(memory, lent, at) { end } else { bay_start(memory, lent, at) }
-  claim block_bytes(memory, end)
-    == block_bytes(memory, at) + if is_block(memory, at) { end - at } else { 0 }
 
   passing_no_block(memory, lent, at + 1, end)
 }
@@ -274,7 +260,7 @@ pub proof fn no_bay_has_more_room(memory: [u8], lent: [Block?], size: Int) {
 
   if lowest_bay_end(memory, lent, size) is some(end) {
     start_of_bay(memory, lent, end, end)
-    free_bytes_of_part(memory, lent, bay_start(memory, lent, end), end)
+    layout.free_bytes_of_part(memory, bay_start(memory, lent, end), end)
   }
 }
 
@@ -286,31 +272,11 @@ pub proof fn own_bay_has_no_more_room(memory: [u8], lent: [Block?], block: Int, 
     growth(memory, block, size) <= memory.size - block_bytes(memory, memory.size)
   }
 
-  free_bytes_of_part(memory, lent, bay_start(memory, lent, block), own_bay_end(memory, lent, block))
-}
-
-// No stretch has more free bytes than the whole of memory.
-proof fn free_bytes_of_part(memory: [u8], lent: [Block?], start: Int, end: Int) {
-  require is_stretch(memory, start, end)
-
-  claim end - start - (block_bytes(memory, end) - block_bytes(memory, start))
-    <= memory.size - block_bytes(memory, memory.size)
-
-  blocks_fit(memory, lent, 0, start)
-  blocks_fit(memory, lent, end, memory.size)
-}
-
-// The blocks in a stretch take no more bytes than it has.
-proof fn blocks_fit(memory: [u8], lent: [Block?], start: Int, end: Int) {
-  require is_stretch(memory, start, end)
-  decreases end - start
-
-  claim block_bytes(memory, end) - block_bytes(memory, start) <= end - start
-
-  if start < end {
-    passing_a_region(memory, lent, start)
-    blocks_fit(memory, lent, end_of(memory, start), end)
-  }
+  layout.free_bytes_of_part(
+    memory,
+    bay_start(memory, lent, block),
+    own_bay_end(memory, lent, block),
+  )
 }
 
 // Between two boundaries with no pinned block between them, the bay is the same, and the blocks
@@ -329,6 +295,7 @@ pub proof fn within_a_bay(memory: [u8], lent: [Block?], start: Int, end: Int) {
 
   if start < end {
     passing_a_region(memory, lent, start)
+    layout.counting_a_region(memory, start)
     within_a_bay(memory, lent, end_of(memory, start), end)
   }
 }
@@ -343,7 +310,7 @@ pub proof fn packing_alone(memory: [u8], lent: [Block?], block: Int) {
   claim is_free(memory, to, block) and not is_free(memory, to - 1, block)
 
   start_of_bay(memory, lent, block, block)
-  passing_no_block(memory, lent, bay_start(memory, lent, block), block)
+  layout.counting_no_block(memory, bay_start(memory, lent, block), block)
 }
 
 // A bay starts at the start of memory or at the end of a pinned block, and has none inside it.
@@ -367,7 +334,6 @@ proof fn passing_no_block(memory: [u8], lent: [Block?], start: Int, end: Int) {
   decreases end - start
 
   claim bay_start(memory, lent, end) == bay_start(memory, lent, start)
-  claim block_bytes(memory, end) == block_bytes(memory, start)
 
   if start < end { passing_no_block(memory, lent, start, end - 1) }
 }

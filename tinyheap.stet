@@ -179,7 +179,7 @@ pub fn TinyHeap.resize<capacity>(edit self, edit block: Block, size: Size) fails
   old_offset = block.offset
   adjacent = rooms.adjacent_fit(@memory, @search_start.value(), old_offset, size)
   proof if is_fair and adjacent is none {
-    layout.no_room_by_sliding(@memory, from, format.shortest_span(size))
+    layout.no_room_by_sliding(@memory, from, none, format.shortest_span(size))
   }
 
   room = adjacent else @search(size)
@@ -587,7 +587,7 @@ fn TinyHeap.room_to_join<capacity>(edit self, first: Size, second: Size, size: S
   claim if is_fair { @is_valid() and layout.same_blocks(was.memory, @memory) }
   claim if is_fair and result is some(room) {
     layout.is_stretch(@memory, room.start, room.end)
-      and layout.is_free_without_both(was.memory, first, second, room.start, room.end)
+      and layout.is_free_without(was.memory, first, second, room.start, room.end)
   }
 
   claim if is_fair and result is some(room) { was.joins_to(first, second, room.start, size) }
@@ -599,7 +599,7 @@ fn TinyHeap.room_to_join<capacity>(edit self, first: Size, second: Size, size: S
 
   adjacent = joins.adjacent_fit(@memory, @search_start.value(), first, second, size)
   proof if is_fair and adjacent is none {
-    joins.no_room_by_sliding(@memory, first, second, format.shortest_span(size))
+    layout.no_room_by_sliding(@memory, first, second, format.shortest_span(size))
   }
 
   adjacent else @search_without(second, size)
@@ -614,7 +614,7 @@ fn TinyHeap.search_without<capacity>(edit self, block: Size, size: Size) -> Exte
   claim if is_fair { @is_valid() and layout.same_blocks(was.memory, @memory) }
   claim if is_fair and result is some(room) {
     layout.is_stretch(@memory, room.start, room.end)
-      and layout.is_free_without(was.memory, block, room.start, room.end)
+      and layout.is_free_without(was.memory, block, none, room.start, room.end)
   }
 
   claim if is_fair {
@@ -671,20 +671,14 @@ pub spec fn TinyHeap.has_room<capacity>(self, offset: Int, size: Int) -> Bool {
 
 // The same, if the block at `block` weren't there.
 pub spec fn TinyHeap.has_room_without<capacity>(self, block: Int, offset: Int, size: Int) -> Bool {
-  layout.is_free_without(@memory, block, offset, offset + format.shortest_span(size))
+  layout.is_free_without(@memory, block, none, offset, offset + format.shortest_span(size))
 }
 
 // Whether `resize` would choose this place. A block stays where it is if it can. Failing that, it
 // slides to the start of the free space before it, and failing that, it takes the lowest place that
 // fits.
 pub spec fn TinyHeap.resizes_to<capacity>(self, from: Int, to: Int, size: Int) -> Bool {
-  if @has_room_without(from, from, size) {
-    to == from
-  } else if any at in 0..from { @is_free(at, from) and @has_room_without(from, at, size) } {
-    @is_free(to, from) and not @is_free(to - 1, from)
-  } else {
-    @has_room(to, size) and every at in 0..to { not @has_room(at, size) }
-  }
+  layout.goes_to(@memory, from, none, to, format.shortest_span(size))
 }
 
 // Whether a block of this size could start here, if neither of these blocks were there.
@@ -695,23 +689,12 @@ pub spec fn TinyHeap.has_room_without_both<capacity>(
   offset: Int,
   size: Int,
 ) -> Bool {
-  layout.is_free_without_both(@memory, first, second, offset, offset + format.shortest_span(size))
+  layout.is_free_without(@memory, first, second, offset, offset + format.shortest_span(size))
 }
 
 // Whether `join` would choose this place. `joining_is_like_resizing` ties it to `resizes_to`.
 pub spec fn TinyHeap.joins_to<capacity>(self, first: Int, second: Int, to: Int, size: Int) -> Bool {
-  if @has_room_without_both(first, second, first, size) {
-    to == first
-  } else if any at in 0..first {
-    layout.is_free_without(@memory, second, at, first)
-      and @has_room_without_both(first, second, at, size)
-  } {
-    layout.is_free_without(@memory, second, to, first)
-      and not layout.is_free_without(@memory, second, to - 1, first)
-  } else {
-    @has_room_without(second, to, size)
-      and every at in 0..to { not @has_room_without(second, at, size) }
-  }
+  layout.goes_to(@memory, first, second, to, format.shortest_span(size))
 }
 
 // Whether one of these blocks ends where the other starts.

@@ -6,8 +6,8 @@ import ./extent { Extent }
 import ./format { contents, end_of, same_outside, shortest_span, size_at }
 import ./header
 import ./layout {
-  is_block, is_copy, is_free, is_free_without, is_free_without_both, is_hole, is_stretch, is_tiled,
-  only_blocks, only_holes, same_block,
+  is_block, is_copy, is_free, is_free_without, is_hole, is_stretch, is_tiled, only_blocks,
+  only_holes, same_block,
 }
 import ./rooms { fills_room }
 
@@ -36,21 +36,21 @@ pub fn adjacent_fit(
   claim if result is some(room) { room.end <= memory.size and room.fits(size) }
   claim if is_valid and result is some(room) {
     is_stretch(memory, room.start, room.end)
-      and is_free_without_both(memory, first, second, room.start, room.end)
+      and is_free_without(memory, first, second, room.start, room.end)
   }
 
   claim if is_valid and result is some(room) {
-    if is_free_without_both(memory, first, second, first, first + span) {
+    if is_free_without(memory, first, second, first, first + span) {
       room.start == first
     } else {
-      is_free_without(memory, second, room.start, first)
-        and not is_free_without(memory, second, room.start - 1, first)
+      is_free_without(memory, second, none, room.start, first)
+        and not is_free_without(memory, second, none, room.start - 1, first)
     }
   }
 
   claim if is_valid and result is none {
     every at in first - span..=end_of(memory, first) {
-      not is_free_without_both(memory, first, second, at, at + span)
+      not is_free_without(memory, first, second, at, at + span)
     }
   }
 
@@ -84,12 +84,12 @@ pub fn lowest_fit_without(
   claim result == found or (result is some(room) and room.end <= memory.size and room.fits(size))
   claim if is_valid and result is some(room) {
     is_stretch(memory, room.start, room.end)
-      and is_free_without(memory, block, room.start, room.end)
+      and is_free_without(memory, block, none, room.start, room.end)
   }
 
   claim if is_valid {
     every at in 0..(result?.start else memory.size) {
-      not is_free_without(memory, block, at, at + span)
+      not is_free_without(memory, block, none, at, at + span)
     }
   }
 
@@ -226,20 +226,6 @@ pub proof fn touching_blocks_have_room(memory: [u8], first: Int, second: Int) {
   spec span = shortest_span(size_at(memory, first) + size_at(memory, second))
 
   claim if end_of(memory, first) == second or end_of(memory, second) == first {
-    is_free_without_both(memory, first, second, start, start + span)
-  }
-}
-
-// If a span fits nowhere that touches the first block, it doesn't fit lower in the free space
-// before it either.
-pub proof fn no_room_by_sliding(memory: [u8], first: Int, second: Int, span: Int) {
-  require span >= 1
-  require every at in first - span..=first {
-    not is_free_without_both(memory, first, second, at, at + span)
-  }
-
-  claim every at in 0..first {
-    not (is_free_without(memory, second, at, first)
-      and is_free_without_both(memory, first, second, at, at + span))
+    is_free_without(memory, first, second, start, start + span)
   }
 }

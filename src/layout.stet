@@ -60,25 +60,34 @@ pub spec fn is_merged(memory: [u8], end: Int) -> Bool {
   }
 }
 
-// Whether start..end is inside memory and overlaps no block. This doesn't look at the holes, so a
-// byte that the allocator had lost track of would count as free.
-pub spec fn is_free(memory: [u8], start: Int, end: Int) -> Bool {
-  0 <= start <= end <= memory.size and every at in 0..end {
-    if is_block(memory, at) { end_of(memory, at) <= start }
-  }
-}
-
-// Whether start..end would be free if this block weren't there.
-pub spec fn is_free_without(memory: [u8], block: Int, start: Int, end: Int) -> Bool {
-  0 <= start <= end <= memory.size and every at in 0..end {
-    if at != block and is_block(memory, at) { end_of(memory, at) <= start }
-  }
-}
-
-// Whether start..end would be free if neither of these blocks were there.
-pub spec fn is_free_without_both(memory: [u8], one: Int, other: Int, start: Int, end: Int) -> Bool {
+// Whether start..end is inside memory, and would overlap no block if these ones were freed. A
+// resize leaves out one block, and a join two. This doesn't look at the holes, so a byte that the
+// allocator had lost track of would count as free.
+pub spec fn is_free_without(memory: [u8], one: Int?, other: Int?, start: Int, end: Int) -> Bool {
   0 <= start <= end <= memory.size and every at in 0..end {
     if at != one and at != other and is_block(memory, at) { end_of(memory, at) <= start }
+  }
+}
+
+pub spec fn is_free(memory: [u8], start: Int, end: Int) -> Bool {
+  is_free_without(memory, none, none, start, end)
+}
+
+// Whether `to` is the place for a block that's to take this span, with any `freed` block left out.
+// It stays where it is if it can. Failing that, it slides to the start of the free space before it,
+// and failing that, it takes the lowest place that fits.
+pub spec fn goes_to(memory: [u8], block: Int, freed: Int?, to: Int, span: Int) -> Bool {
+  if is_free_without(memory, block, freed, block, block + span) {
+    to == block
+  } else if any at in 0..block {
+    is_free_without(memory, freed, none, at, block)
+      and is_free_without(memory, block, freed, at, at + span)
+  } {
+    is_free_without(memory, freed, none, to, block)
+      and not is_free_without(memory, freed, none, to - 1, block)
+  } else {
+    is_free_without(memory, freed, none, to, to + span)
+      and every at in 0..to { not is_free_without(memory, freed, none, at, at + span) }
   }
 }
 
@@ -166,14 +175,14 @@ pub proof fn freeing_frees_its_span(before: [u8], after: [u8], freed: Int, other
 
   claim every start: Int {
     every end: Int {
-      is_free(after, start, end) == is_free_without(before, freed, start, end)
+      is_free(after, start, end) == is_free_without(before, freed, none, start, end)
     }
   }
 
   claim every start: Int {
     every end: Int {
-      is_free_without(after, other, start, end)
-        == is_free_without_both(before, other, freed, start, end)
+      is_free_without(after, other, none, start, end)
+        == is_free_without(before, other, freed, start, end)
     }
   }
 }
@@ -194,17 +203,21 @@ pub proof fn own_span_is_room(memory: [u8], block: Int, size: Int) {
   require is_tiled(memory), is_block(memory, block), size >= 0
 
   claim if size <= contents(memory, block).size {
-    is_free_without(memory, block, block, block + shortest_span(size))
+    is_free_without(memory, block, none, block, block + shortest_span(size))
   }
 }
 
-// If a span fits nowhere that touches a block, it doesn't fit lower in the hole before it either.
-pub proof fn no_room_by_sliding(memory: [u8], block: Int, span: Int) {
+// If a span fits nowhere that touches a block, it doesn't fit lower in the free space before it
+// either.
+pub proof fn no_room_by_sliding(memory: [u8], block: Int, freed: Int?, span: Int) {
   require span >= 1
-  require every at in block - span..=block { not is_free_without(memory, block, at, at + span) }
+  require every at in block - span..=block {
+    not is_free_without(memory, block, freed, at, at + span)
+  }
 
   claim every at in 0..block {
-    not (is_free(memory, at, block) and is_free_without(memory, block, at, at + span))
+    not (is_free_without(memory, freed, none, at, block)
+      and is_free_without(memory, block, freed, at, at + span))
   }
 }
 

@@ -149,7 +149,7 @@ pub fn adjacent_fit(memory: [u8], search_start: Size, block: Size, size: Size) -
   }
 
   claim if is_valid and result is some(room) {
-    if is_free_without(memory, block, block, block + span) {
+    if is_free_without(memory, block, none, block, block + span) {
       room.start == block
     } else {
       not is_free(memory, room.start - 1, room.start)
@@ -158,7 +158,7 @@ pub fn adjacent_fit(memory: [u8], search_start: Size, block: Size, size: Size) -
 
   claim if is_valid and result is none {
     every at in block - span..=end_of(memory, block) {
-      not is_free_without(memory, block, at, at + span)
+      not is_free_without(memory, block, none, at, at + span)
     }
   }
 

@@ -115,7 +115,7 @@ pub fn TinyHeap.allocate<capacity>(edit self, size: Size) -> Block fails NoRoom 
   claim never panics except [header.wrong_heap]
   claim before header.wrong_heap() { not was.is_valid() }
 
-  room = @search(size)
+  room = @search(size) else fail NoRoom { size }
   rooms.place_block(edit @memory, room, size)
   handles.to(u16(room.start))
 }
@@ -177,12 +177,7 @@ pub fn TinyHeap.resize<capacity>(edit self, edit block: Block, size: Size) fails
 
   proof if is_fair { layout.own_span_is_room(@memory, from, size) }
   old_offset = block.offset
-  adjacent = rooms.adjacent_fit(@memory, @search_start.value(), old_offset, size)
-  proof if is_fair and adjacent is none {
-    layout.no_room_by_sliding(@memory, from, none, format.shortest_span(size))
-  }
-
-  room = adjacent else @search(size)
+  Place { room, is_adjacent } = @find_place(old_offset, none, size) else fail NoRoom { size }
   spec lowest = min(@search_start.value(), old_offset)
   prove if is_fair {
     lowest <= room.start and layout.is_stretch(@memory, room.start, room.end)
@@ -190,12 +185,12 @@ pub fn TinyHeap.resize<capacity>(edit self, edit block: Block, size: Size) fails
 
   rooms.move_block(edit @memory, old_offset, room, size)
   prove if is_fair { layout.only_blocks(@memory, 0, lowest) }
-  prove if is_fair and adjacent is none {
+  prove if is_fair and not is_adjacent {
     layout.is_block(@memory, old_offset) and not (room.start <= old_offset < room.end)
   }
 
   // An adjacent room includes the block's old span, so only a distant one leaves that to be freed.
-  if adjacent is none { rooms.vacate(edit @memory, old_offset) }
+  if not is_adjacent { rooms.vacate(edit @memory, old_offset) }
 
   // Even growing in place needs this, since the block may now cover the old `search_start`.
   @search_start = unaligned(min(@search_start.value(), old_offset))
@@ -261,7 +256,8 @@ pub fn TinyHeap.join<capacity>(edit self, edit first: Block, take second: Block)
 
   size = joins.joined_size(@memory, first.offset, second.offset)
   proof if is_fair { joins.touching_blocks_have_room(@memory, from, other) }
-  room = @room_to_join(first.offset, second.offset, size) else fail NoRoomToJoin { size, second }
+  place = @find_place(first.offset, second.offset, size) else fail NoRoomToJoin { size, second }
+  room = place.room
   spec lowest = min(@search_start.value(), min(from, other))
   prove if is_fair { joins.can_join_in(@memory, from, other, room) }
   prove if is_fair { @contents(from) + @contents(other) == joined }
@@ -555,76 +551,96 @@ pub fn TinyHeap.usage<capacity>(self) -> Usage {
   audit.usage(@memory)
 }
 
-fn TinyHeap.search<capacity>(edit self, size: Size) -> Extent fails NoRoom {
+// Finds the lowest room that fits this size, and merges the holes that it passes.
+fn TinyHeap.search<capacity>(edit self, size: Size) -> Extent? {
   spec was = old self
 
-  claim if succeeds { result.end <= capacity and result.fits(size) }
+  claim if result is some(room) { room.end <= capacity and room.fits(size) }
   claim if was.is_valid() { @is_valid() and layout.same_blocks(was.memory, @memory) }
-  claim if was.is_valid() and succeeds { layout.only_holes(@memory, result.start, result.end) }
-  claim if was.is_valid() and succeeds { layout.is_free(was.memory, result.start, result.end) }
-  claim if was.is_valid() {
-    every at in 0..(if succeeds { result.start } else { capacity }) { not was.has_room(at, size) }
+  claim if was.is_valid() and result is some(room) {
+    layout.only_holes(@memory, room.start, room.end) and was.is_free(room.start, room.end)
   }
 
   claim if was.is_valid() {
-    layout.is_merged(@memory, if succeeds { result.start } else { capacity })
+    every at in 0..(result?.start else capacity) { not was.has_room(at, size) }
   }
 
+  claim if was.is_valid() { layout.is_merged(@memory, result?.start else capacity) }
   claim before header.wrong_heap() { not was.is_valid() }
 
   first_hole = rooms.skip_blocks(@memory, @search_start.value(), capacity)
   if first_hole < capacity { @search_start = unaligned(u16(first_hole)) }
-  rooms.first_fit(edit @memory, first_hole, size) else fail NoRoom { size }
+  rooms.first_fit(edit @memory, first_hole, size)
 }
 
-// Finds the room that `resize` would give the first block if the second were free.
-fn TinyHeap.room_to_join<capacity>(edit self, first: Size, second: Size, size: Size) -> Extent? {
-  spec was = old self
-  spec is_fair =
-    was.is_valid() and was.has_block(first) and was.has_block(second) and first != second
+// The room for a block's new size. An adjacent one includes the block's old span.
+type Place { room: Extent, is_adjacent: Bool }
 
-  claim if result is some(room) { room.end <= capacity and room.fits(size) }
+// Decides where a block goes at a new size. A join passes its second block as `freed`, so that its
+// span counts as free. This is inline so that a resize doesn't pay for the tests of `freed`.
+inline fn TinyHeap.find_place<capacity>(
+  edit self,
+  block: Size,
+  freed: Size?,
+  size: Size,
+) -> Place? {
+  spec was = old self
+  spec span = format.shortest_span(size)
+  spec is_fair = was.is_valid()
+    and was.has_block(block)
+    and if freed is some(other) { other != block and was.has_block(other) }
+
+  claim if result is some(place) { place.room.end <= capacity and place.room.fits(size) }
   claim if is_fair { @is_valid() and layout.same_blocks(was.memory, @memory) }
-  claim if is_fair and result is some(room) {
+  claim if is_fair and result is some(Place { room, is_adjacent }) {
     layout.is_stretch(@memory, room.start, room.end)
-      and layout.is_free_without(was.memory, first, second, room.start, room.end)
+      and layout.is_free_without(was.memory, block, freed, room.start, room.end)
+      and is_adjacent == room.has(block)
   }
 
-  claim if is_fair and result is some(room) { was.joins_to(first, second, room.start, size) }
+  claim if is_fair and result is some(place) {
+    layout.goes_to(was.memory, block, freed, place.room.start, span)
+  }
+
   claim if is_fair and result is none {
-    every at in 0..capacity { not was.has_room_without_both(first, second, at, size) }
+    every at in 0..capacity {
+      not layout.is_free_without(was.memory, block, freed, at, at + span)
+    }
   }
 
   claim before header.wrong_heap() { not is_fair }
 
-  adjacent = joins.adjacent_fit(@memory, @search_start.value(), first, second, size)
-  proof if is_fair and adjacent is none {
-    layout.no_room_by_sliding(@memory, first, second, format.shortest_span(size))
-  }
-
-  adjacent else @search_without(second, size)
+  adjacent = rooms.adjacent_fit(@memory, @search_start.value(), block, freed, size)
+  proof if is_fair and adjacent is none { layout.no_room_by_sliding(@memory, block, freed, span) }
+  room = adjacent else try @search_without(freed, size)
+  Place { room, is_adjacent: adjacent is not none }
 }
 
-// Finds the room that `search` would if this block were free, and leaves the block as it is.
-fn TinyHeap.search_without<capacity>(edit self, block: Size, size: Size) -> Extent? {
+// Finds the room that `search` would if any `freed` block were a hole, and leaves that block as it
+// is.
+fn TinyHeap.search_without<capacity>(edit self, freed: Size?, size: Size) -> Extent? {
   spec was = old self
-  spec is_fair = was.is_valid() and was.has_block(block)
+  spec span = format.shortest_span(size)
+  spec is_fair = was.is_valid() and if freed is some(block) { was.has_block(block) }
 
   claim if result is some(room) { room.end <= capacity and room.fits(size) }
   claim if is_fair { @is_valid() and layout.same_blocks(was.memory, @memory) }
   claim if is_fair and result is some(room) {
     layout.is_stretch(@memory, room.start, room.end)
-      and layout.is_free_without(was.memory, block, none, room.start, room.end)
+      and layout.is_free_without(was.memory, freed, none, room.start, room.end)
   }
 
   claim if is_fair {
-    every at in 0..(result?.start else capacity) { not was.has_room_without(block, at, size) }
+    every at in 0..(result?.start else capacity) {
+      not layout.is_free_without(was.memory, freed, none, at, at + span)
+    }
   }
 
   claim before header.wrong_heap() { not is_fair }
 
-  found: Extent? = @search(size) catch NoRoom { .. } { none }
-  joins.lowest_fit_without(@memory, @search_start.value(), block, size, found)
+  found = @search(size)
+  block = freed else return found
+  rooms.lowest_fit_without(@memory, @search_start.value(), block, size, found)
 }
 
 // Packing fills the holes at the bottom, so this spares later searches a walk over those blocks.

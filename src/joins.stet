@@ -1,14 +1,11 @@
-// Finds room for two blocks that are to become one, and lays the joined block out there.
+// Lays two blocks out as one.
 //
 // The second block's span counts as free, but it can't be made a hole until its contents have
 // moved, since a hole's header would overwrite them.
 import ./extent { Extent }
 import ./format { contents, end_of, same_outside, shortest_span, size_at }
 import ./header
-import ./layout {
-  is_block, is_copy, is_free, is_free_without, is_hole, is_stretch, is_tiled, only_blocks,
-  only_holes, same_block,
-}
+import ./layout { is_block, is_copy, is_free_without, is_hole, is_stretch, is_tiled, same_block }
 import ./rooms { fills_room }
 
 pub fn joined_size(memory: [u8], first: Size, second: Size) -> Size {
@@ -19,86 +16,6 @@ pub fn joined_size(memory: [u8], first: Size, second: Size) -> Size {
   }
 
   header.block_size(memory, first) + header.block_size(memory, second)
-}
-
-// Finds room for the joined block in the first block's span and the free space beside it, as
-// `rooms.adjacent_fit` would if the second were a hole.
-pub fn adjacent_fit(
-  memory: [u8],
-  search_start: Size,
-  first: Size,
-  second: Size,
-  size: Size,
-) -> Extent? {
-  spec is_valid = only_blocks(memory, 0, search_start) and are_two_blocks(memory, first, second)
-  spec span = shortest_span(size)
-
-  claim if result is some(room) { room.end <= memory.size and room.fits(size) }
-  claim if is_valid and result is some(room) {
-    is_stretch(memory, room.start, room.end)
-      and is_free_without(memory, first, second, room.start, room.end)
-  }
-
-  claim if is_valid and result is some(room) {
-    if is_free_without(memory, first, second, first, first + span) {
-      room.start == first
-    } else {
-      is_free_without(memory, second, none, room.start, first)
-        and not is_free_without(memory, second, none, room.start - 1, first)
-    }
-  }
-
-  claim if is_valid and result is none {
-    every at in first - span..=end_of(memory, first) {
-      not is_free_without(memory, first, second, at, at + span)
-    }
-  }
-
-  claim before header.wrong_heap() { not is_valid }
-
-  after_first = rooms.end_of_holes_after(memory, first)
-  end = if after_first == second { rooms.end_of_holes_after(memory, second) } else { after_first }
-  in_place = Extent { start: first, end }
-  if in_place.fits(size) { return in_place }
-
-  lowest = if rooms.end_of_holes_after(memory, second) == first { second } else { first }
-  both_sides = Extent { start: rooms.start_of_holes_before(memory, search_start, lowest), end }
-  if both_sides.fits(size) { both_sides } else { none }
-}
-
-// Returns the lowest room that would fit this size if a block were freed. `found` is the lowest
-// that fits as things are.
-pub fn lowest_fit_without(
-  memory: [u8],
-  search_start: Size,
-  block: Size,
-  size: Size,
-  found: Extent?,
-) -> Extent? {
-  spec span = shortest_span(size)
-  spec is_valid = only_blocks(memory, 0, search_start)
-    and is_block(memory, block)
-    and (if found is some(room) { only_holes(memory, room.start, room.end) })
-    and every at in 0..(found?.start else memory.size) { not is_free(memory, at, at + span) }
-
-  claim result == found or (result is some(room) and room.end <= memory.size and room.fits(size))
-  claim if is_valid and result is some(room) {
-    is_stretch(memory, room.start, room.end)
-      and is_free_without(memory, block, none, room.start, room.end)
-  }
-
-  claim if is_valid {
-    every at in 0..(result?.start else memory.size) {
-      not is_free_without(memory, block, none, at, at + span)
-    }
-  }
-
-  claim before header.wrong_heap() { not is_valid }
-
-  end = rooms.end_of_holes_after(memory, block)
-  freed = Extent { start: rooms.start_of_holes_before(memory, search_start, block), end }
-  if found is some(room) and room.start < freed.start { return room }
-  if freed.fits(size) { freed } else { found }
 }
 
 // Makes two blocks one, at the start of a room that may hold either of them, or both.

@@ -137,27 +137,83 @@ pub fn merge_holes(edit memory: [u8], room: Extent) {
   }
 }
 
-// Finds room for a block's new size in its own span and the holes beside it. The hole before it is
-// only taken if it's needed, since finding it takes a walk, and using it moves the contents.
-pub fn adjacent_fit(memory: [u8], search_start: Size, block: Size, size: Size) -> Extent? {
-  spec is_valid = only_blocks(memory, 0, search_start) and is_block(memory, block)
+// Finds room for a block's new size in its own span and the free space beside it. The span of a
+// `freed` block counts as free. The space before the block is only taken if it's needed, since
+// finding it takes a walk, and using it moves the contents.
+pub fn adjacent_fit(
+  memory: [u8],
+  search_start: Size,
+  block: Size,
+  freed: Size?,
+  size: Size,
+) -> Extent? {
+  spec is_valid = only_blocks(memory, 0, search_start)
+    and is_block(memory, block)
+    and if freed is some(other) { other != block and is_block(memory, other) }
   spec span = shortest_span(size)
 
   claim if result is some(room) { room.end <= memory.size and room.fits(size) }
   claim if is_valid and result is some(room) {
-    only_holes(memory, room.start, block) and only_holes(memory, end_of(memory, block), room.end)
+    room.has(block)
+      and is_stretch(memory, room.start, room.end)
+      and is_free_without(memory, block, freed, room.start, room.end)
   }
 
   claim if is_valid and result is some(room) {
-    if is_free_without(memory, block, none, block, block + span) {
+    if is_free_without(memory, block, freed, block, block + span) {
       room.start == block
     } else {
-      not is_free(memory, room.start - 1, room.start)
+      is_free_without(memory, freed, none, room.start, block)
+        and not is_free_without(memory, freed, none, room.start - 1, block)
     }
   }
 
   claim if is_valid and result is none {
     every at in block - span..=end_of(memory, block) {
+      not is_free_without(memory, block, freed, at, at + span)
+    }
+  }
+
+  claim before header.wrong_heap() { not is_valid }
+
+  next = end_of_holes_after(memory, block)
+  end = if next == freed { end_of_holes_after(memory, next) } else { next }
+  in_place = Extent { start: block, end }
+  if in_place.fits(size) { return in_place }
+
+  lowest = if freed is some(other) and end_of_holes_after(memory, other) == block {
+    other
+  } else {
+    block
+  }
+
+  both_sides = Extent { start: start_of_holes_before(memory, search_start, lowest), end }
+  if both_sides.fits(size) { both_sides } else { none }
+}
+
+// Returns the lowest room that would fit this size if a block were freed. `found` is the lowest
+// that fits as things are.
+pub fn lowest_fit_without(
+  memory: [u8],
+  search_start: Size,
+  block: Size,
+  size: Size,
+  found: Extent?,
+) -> Extent? {
+  spec span = shortest_span(size)
+  spec is_valid = only_blocks(memory, 0, search_start)
+    and is_block(memory, block)
+    and (if found is some(room) { only_holes(memory, room.start, room.end) })
+    and every at in 0..(found?.start else memory.size) { not is_free(memory, at, at + span) }
+
+  claim result == found or (result is some(room) and room.end <= memory.size and room.fits(size))
+  claim if is_valid and result is some(room) {
+    is_stretch(memory, room.start, room.end)
+      and is_free_without(memory, block, none, room.start, room.end)
+  }
+
+  claim if is_valid {
+    every at in 0..(result?.start else memory.size) {
       not is_free_without(memory, block, none, at, at + span)
     }
   }
@@ -165,15 +221,13 @@ pub fn adjacent_fit(memory: [u8], search_start: Size, block: Size, size: Size) -
   claim before header.wrong_heap() { not is_valid }
 
   end = end_of_holes_after(memory, block)
-  in_place = Extent { start: block, end }
-  if in_place.fits(size) { return in_place }
-
-  both_sides = Extent { start: start_of_holes_before(memory, search_start, block), end }
-  if both_sides.fits(size) { both_sides } else { none }
+  freed = Extent { start: start_of_holes_before(memory, search_start, block), end }
+  if found is some(room) and room.start < freed.start { return room }
+  if freed.fits(size) { freed } else { found }
 }
 
 // Returns the block's own end if there's no hole just after it.
-pub fn end_of_holes_after(memory: [u8], block: Size) -> Size {
+fn end_of_holes_after(memory: [u8], block: Size) -> Size {
   spec is_valid = is_tiled(memory) and is_block(memory, block)
 
   claim block < result <= memory.size
@@ -189,7 +243,7 @@ pub fn end_of_holes_after(memory: [u8], block: Size) -> Size {
 
 // Returns the block's own offset if there's no hole just before it. Headers only lead forward, so
 // this walks up from `search_start`, which no hole comes before.
-pub fn start_of_holes_before(memory: [u8], search_start: Size, block: Size) -> Size {
+fn start_of_holes_before(memory: [u8], search_start: Size, block: Size) -> Size {
   require block <= memory.size
 
   spec is_valid = only_blocks(memory, 0, search_start) and is_block(memory, block)

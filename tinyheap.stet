@@ -133,7 +133,7 @@ pub fn TinyHeap.free<capacity>(edit self, take block: Block) {
   claim before header.wrong_heap() { not is_fair }
 
   rooms.vacate(edit @memory, block.offset)
-  @search_start = unaligned(min(@search_start.value(), block.offset))
+  @lower_search_start(block.offset)
 }
 
 // Changes a block's size, and updates its handle if it moves. The contents are cut short or padded
@@ -191,9 +191,7 @@ pub fn TinyHeap.resize<capacity>(edit self, edit block: Block, size: Size) fails
 
   // An adjacent room includes the block's old span, so only a distant one leaves that to be freed.
   if not is_adjacent { rooms.vacate(edit @memory, old_offset) }
-
-  // Even growing in place needs this, since the block may now cover the old `search_start`.
-  @search_start = unaligned(min(@search_start.value(), old_offset))
+  @lower_search_start(old_offset)
   block = handles.to(u16(room.start))
 }
 
@@ -267,7 +265,7 @@ pub fn TinyHeap.join<capacity>(edit self, edit first: Block, take second: Block)
 
   joins.join_blocks(edit @memory, first.offset, second.offset, room)
   prove if is_fair { layout.only_blocks(@memory, 0, lowest) }
-  @search_start = unaligned(min(@search_start.value(), min(first.offset, second.offset)))
+  @lower_search_start(min(first.offset, second.offset))
   first = handles.to(u16(room.start))
 }
 
@@ -641,6 +639,13 @@ fn TinyHeap.search_without<capacity>(edit self, freed: Size?, size: Size) -> Ext
   found = @search(size)
   block = freed else return found
   rooms.lowest_fit_without(@memory, @search_start.value(), block, size, found)
+}
+
+// Each call that frees, resizes or joins a block ends with this. A search mustn't start above a
+// hole that the block has left. Even growing in place needs it, since the block may now cover the
+// old `search_start`.
+fn TinyHeap.lower_search_start<capacity>(edit self, old_offset: u16) {
+  @search_start = unaligned(min(@search_start.value(), old_offset))
 }
 
 // Packing fills the holes at the bottom, so this spares later searches a walk over those blocks.

@@ -22,6 +22,8 @@ import ./src/layout
 import ./src/loans
 import ./src/rooms
 
+part parts/search, parts/terms
+
 pub type Audit = audit.Audit
 pub type Block = handles.Block
 pub type Region = audit.Region
@@ -39,17 +41,6 @@ pub unique type TinyHeap<capacity> {
   // over the blocks that are packed at the bottom.
   search_start: UnalignedOffset = unaligned(0),
 } where search_start.value() < capacity <= max_capacity
-
-// A u16 has to be aligned, which would cost a heap of an odd capacity a byte of padding.
-type UnalignedOffset { bytes: [u8; 2] }
-
-fn unaligned(offset: u16) -> UnalignedOffset {
-  claim result.value() == offset
-
-  UnalignedOffset { bytes: offset.le_bytes() }
-}
-
-fn UnalignedOffset.value(self) -> u16 { @bytes.load_le16(0) }
 
 // No stretch of free space could hold a block of this size.
 pub data NoRoom { size: Size }
@@ -547,271 +538,4 @@ pub fn TinyHeap.usage<capacity>(self) -> Usage {
   claim before header.wrong_heap() { not @is_valid() }
 
   audit.usage(@memory)
-}
-
-// Finds the lowest room that fits this size, and merges the holes that it passes.
-fn TinyHeap.search<capacity>(edit self, size: Size) -> Extent? {
-  spec was = old self
-
-  claim if result is some(room) { room.end <= capacity and room.fits(size) }
-  claim if was.is_valid() { @is_valid() and layout.same_blocks(was.memory, @memory) }
-  claim if was.is_valid() and result is some(room) {
-    layout.only_holes(@memory, room.start, room.end) and was.is_free(room.start, room.end)
-  }
-
-  claim if was.is_valid() {
-    every at in 0..(result?.start else capacity) { not was.has_room(at, size) }
-  }
-
-  claim if was.is_valid() { layout.is_merged(@memory, result?.start else capacity) }
-  claim before header.wrong_heap() { not was.is_valid() }
-
-  first_hole = rooms.skip_blocks(@memory, @search_start.value(), capacity)
-  if first_hole < capacity { @search_start = unaligned(u16(first_hole)) }
-  rooms.first_fit(edit @memory, first_hole, size)
-}
-
-// The room for a block's new size. An adjacent one includes the block's old span.
-type Place { room: Extent, is_adjacent: Bool }
-
-// Decides where a block goes at a new size. A join passes its second block as `freed`, so that its
-// span counts as free. This is inline so that a resize doesn't pay for the tests of `freed`.
-inline fn TinyHeap.find_place<capacity>(
-  edit self,
-  block: Size,
-  freed: Size?,
-  size: Size,
-) -> Place? {
-  spec was = old self
-  spec span = format.shortest_span(size)
-  spec is_fair = was.is_valid()
-    and was.has_block(block)
-    and if freed is some(other) { other != block and was.has_block(other) }
-
-  claim if result is some(place) { place.room.end <= capacity and place.room.fits(size) }
-  claim if is_fair { @is_valid() and layout.same_blocks(was.memory, @memory) }
-  claim if is_fair and result is some(Place { room, is_adjacent }) {
-    layout.is_stretch(@memory, room.start, room.end)
-      and layout.is_free_without(was.memory, block, freed, room.start, room.end)
-      and is_adjacent == room.has(block)
-  }
-
-  claim if is_fair and result is some(place) {
-    layout.goes_to(was.memory, block, freed, place.room.start, span)
-  }
-
-  claim if is_fair and result is none {
-    every at in 0..capacity {
-      not layout.is_free_without(was.memory, block, freed, at, at + span)
-    }
-  }
-
-  claim before header.wrong_heap() { not is_fair }
-
-  adjacent = rooms.adjacent_fit(@memory, @search_start.value(), block, freed, size)
-  proof if is_fair and adjacent is none { layout.no_room_by_sliding(@memory, block, freed, span) }
-  room = adjacent else try @search_without(freed, size)
-  Place { room, is_adjacent: adjacent is not none }
-}
-
-// Finds the room that `search` would if any `freed` block were a hole, and leaves that block as it
-// is.
-fn TinyHeap.search_without<capacity>(edit self, freed: Size?, size: Size) -> Extent? {
-  spec was = old self
-  spec span = format.shortest_span(size)
-  spec is_fair = was.is_valid() and if freed is some(block) { was.has_block(block) }
-
-  claim if result is some(room) { room.end <= capacity and room.fits(size) }
-  claim if is_fair { @is_valid() and layout.same_blocks(was.memory, @memory) }
-  claim if is_fair and result is some(room) {
-    layout.is_stretch(@memory, room.start, room.end)
-      and layout.is_free_without(was.memory, freed, none, room.start, room.end)
-  }
-
-  claim if is_fair {
-    every at in 0..(result?.start else capacity) {
-      not layout.is_free_without(was.memory, freed, none, at, at + span)
-    }
-  }
-
-  claim before header.wrong_heap() { not is_fair }
-
-  found = @search(size)
-  block = freed else return found
-  rooms.lowest_fit_without(@memory, @search_start.value(), block, size, found)
-}
-
-// Each call that frees, resizes or joins a block ends with this. A search mustn't start above a
-// hole that the block has left. Even growing in place needs it, since the block may now cover the
-// old `search_start`.
-fn TinyHeap.lower_search_start<capacity>(edit self, old_offset: u16) {
-  @search_start = unaligned(min(@search_start.value(), old_offset))
-}
-
-// Packing fills the holes at the bottom, so this spares later searches a walk over those blocks.
-fn TinyHeap.reset_search_start<capacity>(edit self) {
-  claim @memory == old @memory and if layout.is_tiled(@memory) { @is_valid() }
-  claim before header.wrong_heap() { not layout.is_tiled(old @memory) }
-
-  @search_start = unaligned(u16(rooms.best_search_start(@memory)))
-}
-
-// The claims above are written in terms of these definitions, which are never compiled.
-
-// Blocks and holes cover the heap with no gap or overlap, and a search would miss none of the
-// holes. This can't be a claim on the type, since another heap's handle can break it.
-pub spec fn TinyHeap.is_valid<capacity>(self) -> Bool {
-  layout.only_blocks(@memory, 0, @search_start.value())
-}
-
-pub spec fn TinyHeap.has_block<capacity>(self, offset: Int) -> Bool {
-  layout.is_block(@memory, offset)
-}
-
-pub spec fn TinyHeap.is_empty<capacity>(self) -> Bool {
-  every offset in 0..capacity { not @has_block(offset) }
-}
-
-pub spec fn TinyHeap.owns<capacity>(self, block: Block) -> Bool {
-  @is_valid() and @has_block(block.offset)
-}
-
-pub spec fn TinyHeap.contents<capacity>(self, offset: Int) -> [u8] {
-  format.contents(@memory, offset)
-}
-
-// Whether start..end is inside the heap, and overlaps no block.
-pub spec fn TinyHeap.is_free<capacity>(self, start: Int, end: Int) -> Bool {
-  layout.is_free(@memory, start, end)
-}
-
-// Whether a block of this size could start here, without overlapping another or the heap's end.
-pub spec fn TinyHeap.has_room<capacity>(self, offset: Int, size: Int) -> Bool {
-  @is_free(offset, offset + format.shortest_span(size))
-}
-
-// The same, if the block at `block` weren't there.
-pub spec fn TinyHeap.has_room_without<capacity>(self, block: Int, offset: Int, size: Int) -> Bool {
-  layout.is_free_without(@memory, block, none, offset, offset + format.shortest_span(size))
-}
-
-// Whether `resize` would choose this place. A block stays where it is if it can. Failing that, it
-// slides to the start of the free space before it, and failing that, it takes the lowest place that
-// fits.
-pub spec fn TinyHeap.resizes_to<capacity>(self, from: Int, to: Int, size: Int) -> Bool {
-  layout.goes_to(@memory, from, none, to, format.shortest_span(size))
-}
-
-// Whether a block of this size could start here, if neither of these blocks were there.
-pub spec fn TinyHeap.has_room_without_both<capacity>(
-  self,
-  first: Int,
-  second: Int,
-  offset: Int,
-  size: Int,
-) -> Bool {
-  layout.is_free_without(@memory, first, second, offset, offset + format.shortest_span(size))
-}
-
-// Whether `join` would choose this place. `joining_is_like_resizing` ties it to `resizes_to`.
-pub spec fn TinyHeap.joins_to<capacity>(self, first: Int, second: Int, to: Int, size: Int) -> Bool {
-  layout.goes_to(@memory, first, second, to, format.shortest_span(size))
-}
-
-// Whether one of these blocks ends where the other starts.
-pub spec fn TinyHeap.touch<capacity>(self, one: Int, other: Int) -> Bool {
-  format.end_of(@memory, one) == other or format.end_of(@memory, other) == one
-}
-
-// Whether both heaps have a block here, with the same size and contents, or neither has one.
-pub spec fn TinyHeap.same_block<capacity>(self, other: TinyHeap<capacity>, offset: Int) -> Bool {
-  layout.same_block(other.memory, @memory, offset)
-}
-
-// How many bytes belong to no block.
-pub spec fn TinyHeap.free_bytes<capacity>(self) -> Int {
-  capacity - layout.block_bytes(@memory, capacity)
-}
-
-// Whether each handle in the table leads to a block of this heap, and no two to the same one.
-pub spec fn TinyHeap.can_lend<capacity>(self, lent: [Block?]) -> Bool {
-  @is_valid() and loans.is_fair(@memory, lent)
-}
-
-pub spec fn TinyHeap.is_pinned<capacity>(self, lent: [Block?], offset: Int) -> Bool {
-  loans.is_pinned(@memory, lent, offset)
-}
-
-// Whether each slot still leads to its own block, with the same size and contents, or is still
-// empty.
-pub spec fn TinyHeap.kept_lent<capacity>(
-  self,
-  lent: [Block?],
-  was: TinyHeap<capacity>,
-  was_lent: [Block?],
-) -> Bool {
-  @is_valid() and loans.keeps_lent(was.memory, was_lent, @memory, lent)
-}
-
-// Whether both heaps have a pinned block here, with the same size and contents, or neither has one.
-pub spec fn TinyHeap.same_pinned<capacity>(
-  self,
-  lent: [Block?],
-  was: TinyHeap<capacity>,
-  was_lent: [Block?],
-  offset: Int,
-) -> Bool {
-  loans.same_pinned(was.memory, was_lent, @memory, lent, offset)
-}
-
-// Whether `rest` is what remains of this heap's audit, from this offset on.
-pub spec fn TinyHeap.continues_audit<capacity>(self, rest: Audit, offset: Int) -> Bool {
-  rest.is_at(@memory, offset)
-}
-
-// A join goes where `resize` would put the first block just after the second was freed, and is
-// refused when that would be. `freed` is any heap that `free` could leave.
-pub proof fn joining_is_like_resizing<capacity>(
-  heap: TinyHeap<capacity>,
-  freed: TinyHeap<capacity>,
-  first: Int,
-  second: Int,
-  size: Int,
-) {
-  require not freed.has_block(second)
-  require every at in 0..capacity { at == second or freed.same_block(heap, at) }
-
-  claim every to in 0..capacity {
-    heap.joins_to(first, second, to, size) == freed.resizes_to(first, to, size)
-  }
-
-  claim every at in 0..capacity {
-    heap.has_room_without_both(first, second, at, size) == freed.has_room_without(first, at, size)
-  }
-
-  layout.freeing_frees_its_span(heap.memory, freed.memory, second, first)
-}
-
-// A proof can cite this after a write through `bytes`.
-pub proof fn writing_is_harmless<capacity>(
-  before: TinyHeap<capacity>,
-  after: TinyHeap<capacity>,
-  block: Block,
-) {
-  require before.owns(block), after.only_differs_inside(before, block)
-
-  claim after.owns(block)
-  claim every at in 0..capacity { at == block.offset or after.same_block(before, at) }
-
-  layout.writing_contents(before.memory, after.memory, block.offset)
-}
-
-pub spec fn TinyHeap.only_differs_inside<capacity>(
-  self,
-  other: TinyHeap<capacity>,
-  block: Block,
-) -> Bool {
-  start = format.header_end(other.memory, block.offset)
-  end = format.end_of(other.memory, block.offset)
-  @search_start == other.search_start and format.same_outside(other.memory, @memory, start, end)
 }

@@ -3,9 +3,15 @@
 // A block of up to 243 bytes costs one byte more than its contents, and any other that fits in two
 // kilobytes costs two. Nothing is rounded or aligned.
 //
-// Each call's claims say what it does to a valid heap, in terms that are defined at the end. It
-// takes two of them to rule out a panic: `wrong_heap` is the only one, and a fair call never
-// reaches it.
+// The everyday calls come first: `new`, `allocate`, `bytes`, `free`, `resize`, `join`, `audit` and
+// `usage`. After them come the four that may move the blocks whose handles you lend: `pack`,
+// `pack_one`, `allocate_making_room` and `resize_making_room`.
+//
+// Each call's comment says what it does, and its claims say that exactly, in the terms of
+// parts/terms.stet. Most are about a *fair* call. That's one in which every handle leads to a
+// different block of this heap, and the heap is still valid, as it is until it's given another
+// heap's handle. It takes two claims to rule out a panic: `wrong_heap` is the only one, and a fair
+// call never reaches it.
 
 pub module
 
@@ -109,6 +115,13 @@ pub fn TinyHeap.allocate<capacity>(edit self, size: Size) -> Block fails NoRoom 
   room = @search(size) else fail NoRoom { size }
   rooms.place_block(edit @memory, room, size)
   handles.to(u16(room.start))
+}
+
+// A block's contents, which can be changed in place if the heap can be.
+pub fn TinyHeap.bytes<capacity>(self, block: Block) -> edit [u8] {
+  size = header.block_size(@memory, block.offset)
+  start = Int(block.offset) + header.length_for(size)
+  @memory[start..start + size]
 }
 
 // Turns a block into a hole, in constant time. A later search merges it with its neighbors.
@@ -258,6 +271,33 @@ pub fn TinyHeap.join<capacity>(edit self, edit first: Block, take second: Block)
   prove if is_fair { layout.only_blocks(@memory, 0, lowest) }
   @lower_search_start(min(first.offset, second.offset))
   first = handles.to(u16(room.start))
+}
+
+// A complete map of the heap, to loop over with `for`. It borrows the heap, and stores no regions.
+pub fn TinyHeap.audit<capacity>(self) -> Audit {
+  claim if @is_valid() { @continues_audit(result, 0) }
+
+  audit.regions(@memory)
+}
+
+// Adds up the audit.
+pub fn TinyHeap.usage<capacity>(self) -> Usage {
+  claim result.content_bytes + result.header_bytes + result.free_bytes == capacity
+  claim if @is_valid() { audit.counts_blocks(result, @memory, capacity) }
+  claim if @is_valid() { result.free_bytes == @free_bytes() }
+
+  // The sizes up to the largest allocation are just those that `allocate` would accept.
+  claim if @is_valid() {
+    every size: Size {
+      (result.largest_allocation is some(largest) and size <= largest)
+        == any at in 0..capacity { @has_room(at, size) }
+    }
+  }
+
+  claim never panics except [header.wrong_heap]
+  claim before header.wrong_heap() { not @is_valid() }
+
+  audit.usage(@memory)
 }
 
 // Moves the lent blocks down over the holes before them, keeping their order, and returns how many
@@ -504,38 +544,4 @@ pub fn TinyHeap.resize_making_room<capacity>(
     @reset_search_start()
     block = handles.to(u16(offset))
   }
-}
-
-// A block's contents, which can be changed in place if the heap can be.
-pub fn TinyHeap.bytes<capacity>(self, block: Block) -> edit [u8] {
-  size = header.block_size(@memory, block.offset)
-  start = Int(block.offset) + header.length_for(size)
-  @memory[start..start + size]
-}
-
-// A complete map of the heap, to loop over with `for`. It borrows the heap, and stores no regions.
-pub fn TinyHeap.audit<capacity>(self) -> Audit {
-  claim if @is_valid() { @continues_audit(result, 0) }
-
-  audit.regions(@memory)
-}
-
-// Adds up the audit.
-pub fn TinyHeap.usage<capacity>(self) -> Usage {
-  claim result.content_bytes + result.header_bytes + result.free_bytes == capacity
-  claim if @is_valid() { audit.counts_blocks(result, @memory, capacity) }
-  claim if @is_valid() { result.free_bytes == @free_bytes() }
-
-  // The sizes up to the largest allocation are just those that `allocate` would accept.
-  claim if @is_valid() {
-    every size: Size {
-      (result.largest_allocation is some(largest) and size <= largest)
-        == any at in 0..capacity { @has_room(at, size) }
-    }
-  }
-
-  claim never panics except [header.wrong_heap]
-  claim before header.wrong_heap() { not @is_valid() }
-
-  audit.usage(@memory)
 }

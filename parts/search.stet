@@ -97,6 +97,10 @@ fn TinyHeap.search_without<capacity>(edit self, freed: Size?, size: Size) -> Ext
 // hole that the block has left. Even growing in place needs it, since the block may now cover the
 // old `search_start`.
 fn TinyHeap.lower_search_start<capacity>(edit self, old_offset: u16) {
+  spec lowest = min((old self).search_start.value(), old_offset)
+
+  claim @memory == old @memory and if layout.only_blocks(@memory, 0, lowest) { @is_valid() }
+
   @search_start = unaligned(min(@search_start.value(), old_offset))
 }
 

@@ -5,7 +5,8 @@ import ./format { contents, end_of, same_outside }
 import ./handles { Block, offset_at }
 import ./header
 import ./layout {
-  is_block, is_boundary, is_one_hole, is_stretch, is_tiled, only_holes, same_regions_outside,
+  block_bytes, is_block, is_boundary, is_one_hole, is_stretch, is_tiled, only_holes,
+  same_regions_outside,
 }
 import ./loans {
   bay_has_room, bay_start, count_moved, is_bay_end, is_fair, is_pinned, lowest_bay_end,
@@ -257,6 +258,22 @@ fn resize_between(
   followers = Extent { start: above.start, end: above.end - above.free }
   prove if is_valid {
     only_holes(memory, room.start, below.end) and only_holes(memory, followers.end, room.end)
+  }
+
+  // The followers are just the blocks of the bay above, and each bay is packed from its own start.
+  prove if is_valid {
+    every slot in 0..lent.size {
+      (from, to) = (offset_at(was_lent, slot), offset_at(lent, slot))
+      if above.start <= from < above.end {
+        followers.start <= to < followers.end
+          and to == above.start + block_bytes(before, from) - block_bytes(before, above.start)
+      } else if below.start <= from < below.end {
+        to < below.end
+          and to == below.start + block_bytes(before, from) - block_bytes(before, below.start)
+      } else {
+        to == from and not (below.start <= from < above.end)
+      }
+    }
   }
 
   move_with_followers(edit memory, edit lent, below.end, followers, room, size)

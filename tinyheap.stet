@@ -195,6 +195,8 @@ pub fn TinyHeap.resize<capacity>(edit self, edit block: Block, size: Size) fails
 
   // An adjacent room includes the block's old span, so only a distant one leaves that to be freed.
   if not is_adjacent { rooms.vacate(edit @memory, old_offset) }
+
+  // Stating this again keeps the proof quick, which an importer repeats for its own capacity.
   prove if is_fair { layout.only_blocks(@memory, 0, lowest) }
   @lower_search_start(old_offset)
   block = handles.to(u16(room.start))

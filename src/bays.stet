@@ -203,11 +203,7 @@ pub fn resize(edit memory: [u8], edit lent: [Block?], block: Size, size: Size) -
   // To the table the block looks pinned, so its own bay is the two on either side of it.
   below = bay_before(memory, lent, block)
   above = bay_after(memory, lent, block)
-  proof if is_valid {
-    loans.passing_a_region(memory, lent, block)
-    layout.counting_a_region(memory, block)
-  }
-
+  proof if is_valid { layout.counting_a_region(memory, block) }
   if header.span_for(size) <= below.free + (above.start - block) + above.free {
     return resize_between(edit memory, edit lent, below, above, size)
   }
@@ -246,7 +242,6 @@ fn resize_between(
   claim before header.wrong_heap() { not is_valid }
 
   proof if is_valid {
-    loans.passing_a_region(memory, lent, below.end)
     layout.counting_a_region(memory, below.end)
     loans.within_a_bay(memory, lent, below.start, below.end)
     loans.within_a_bay(memory, lent, above.start, above.end)

@@ -229,10 +229,9 @@ pub proof fn counting_a_region(memory: [u8], at: Int) {
 
   claim block_bytes(memory, end)
     == block_bytes(memory, at) + if is_block(memory, at) { end - at } else { 0 }
-
-  counting_no_block(memory, at + 1, end)
 }
 
+// Passing bytes at which no block starts leaves the count as it was.
 pub proof fn counting_no_block(memory: [u8], start: Int, end: Int) {
   require 0 <= start <= end, every at in start..end { not is_block(memory, at) }
   decreases end - start

@@ -198,8 +198,6 @@ pub proof fn passing_a_region(memory: [u8], lent: [Block?], at: Int) {
 
   claim bay_start(memory, lent, end)
     == if is_pinned(memory, lent, at) { end } else { bay_start(memory, lent, at) }
-
-  passing_no_block(memory, lent, at + 1, end)
 }
 
 // A search that's refused merges holes, which changes nothing about the bays.
@@ -327,13 +325,4 @@ proof fn start_of_bay(memory: [u8], lent: [Block?], at: Int, boundary: Int) {
   }
 
   if at > 0 { start_of_bay(memory, lent, at - 1, boundary) }
-}
-
-proof fn passing_no_block(memory: [u8], lent: [Block?], start: Int, end: Int) {
-  require 0 <= start <= end, every at in start..end { not is_block(memory, at) }
-  decreases end - start
-
-  claim bay_start(memory, lent, end) == bay_start(memory, lent, start)
-
-  if start < end { passing_no_block(memory, lent, start, end - 1) }
 }

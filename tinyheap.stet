@@ -26,7 +26,7 @@ import ./src/header
 import ./src/joins
 import ./src/layout
 import ./src/loans
-import ./src/rooms
+import ./src/rooms { Place }
 
 part parts/search, parts/terms
 
@@ -180,26 +180,16 @@ pub fn TinyHeap.resize<capacity>(edit self, edit block: Block, size: Size) fails
   claim before header.wrong_heap() { not is_fair }
 
   proof if is_fair { layout.own_span_is_room(@memory, from, size) }
-  old_offset = block.offset
-  Place { room, is_adjacent } = @find_place(old_offset, none, size) else fail NoRoom { size }
-  spec lowest = min(@search_start.value(), old_offset)
+  place = @find_place(block.offset, none, size) else fail NoRoom { size }
+  spec lowest = min(@search_start.value(), from)
   prove if is_fair {
-    lowest <= room.start and layout.is_stretch(@memory, room.start, room.end)
+    lowest <= place.room.start and layout.only_blocks(@memory, 0, lowest)
   }
 
-  rooms.move_block(edit @memory, old_offset, room, size)
+  rooms.resize_block(edit @memory, block.offset, place, size)
   prove if is_fair { layout.only_blocks(@memory, 0, lowest) }
-  prove if is_fair and not is_adjacent {
-    layout.is_block(@memory, old_offset) and not (room.start <= old_offset < room.end)
-  }
-
-  // An adjacent room includes the block's old span, so only a distant one leaves that to be freed.
-  if not is_adjacent { rooms.vacate(edit @memory, old_offset) }
-
-  // Stating this again keeps the proof quick, which an importer repeats for its own capacity.
-  prove if is_fair { layout.only_blocks(@memory, 0, lowest) }
-  @lower_search_start(old_offset)
-  block = handles.to(u16(room.start))
+  @lower_search_start(block.offset)
+  block = handles.to(u16(place.room.start))
 }
 
 // Adds the second block's bytes to the end of the first, and frees the second. The joined block

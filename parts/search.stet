@@ -23,10 +23,6 @@ fn TinyHeap.search<capacity>(edit self, size: Size) -> Extent? {
   rooms.first_fit(edit @memory, first_hole, size)
 }
 
-// The room for a block's new size. An adjacent one includes the block's old span. The room alone
-// doesn't say which it is, since a stray handle may lead into a distant one.
-type Place { room: Extent, is_adjacent: Bool }
-
 // Decides where a block goes at a new size. A join passes its second block as `freed`, so that its
 // span counts as free. This is inline so that a resize doesn't pay for the tests of `freed`.
 inline fn TinyHeap.find_place<capacity>(

@@ -5,8 +5,12 @@ import ./format { contents, end_of, has_hole_tag, is_resized, same_outside, shor
 import ./header
 import ./layout {
   is_block, is_free, is_free_without, is_hole, is_merged, is_one_hole, is_stretch, is_tiled,
-  only_blocks, only_holes, moves_blocks, same_blocks, same_regions_outside,
+  only_blocks, only_holes, moves_blocks, same_block, same_blocks, same_regions_outside,
 }
+
+// The room for a block's new size. An adjacent one includes the block's old span. The room alone
+// doesn't say which it is, since a stray handle may lead into a distant one.
+pub data Place { room: Extent, is_adjacent: Bool }
 
 // Returns where the first hole in start..end is, or `end` if there's none.
 pub fn skip_blocks(memory: [u8], start: Size, end: Size) -> Size {
@@ -319,6 +323,38 @@ pub fn move_block(edit memory: [u8], block: Size, room: Extent, size: Size) {
   proof if is_stretch(old memory, room.start, room.end) {
     layout.rewriting_a_stretch(old memory, memory, room.start, room.end)
   }
+}
+
+// Gives a block a new size in a place, and frees any old span that it leaves behind.
+pub fn resize_block(edit memory: [u8], block: Size, place: Place, size: Size) {
+  require place.room.end <= memory.size <= header.max_memory, place.room.fits(size)
+
+  spec room = place.room
+  spec is_valid = is_block(old memory, block)
+    and is_stretch(old memory, room.start, room.end)
+    and place.is_adjacent == room.has(block)
+
+  claim if is_valid { is_tiled(memory) and is_block(memory, room.start) }
+  claim if is_valid {
+    is_resized(contents(old memory, block), contents(memory, room.start), size)
+  }
+
+  claim if is_valid {
+    every at in 0..memory.size {
+      if room.start <= at < room.end {
+        is_block(memory, at) == (at == room.start)
+      } else if at == block {
+        is_hole(memory, at)
+      } else {
+        same_block(old memory, memory, at) and is_hole(memory, at) == is_hole(old memory, at)
+      }
+    }
+  }
+
+  claim before header.wrong_heap() { not is_valid }
+
+  move_block(edit memory, block, place.room, size)
+  if not place.is_adjacent { vacate(edit memory, block) }
 }
 
 // Moves a block down to the start of the free space before it, which becomes one hole after it.
